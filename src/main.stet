@@ -9,10 +9,12 @@ import server/config
 import server/http
 import server/saved_state
 import ./group_routes
+import ./site_routes
 import ./state { admin_role, database }
 
 fn add_routes(edit router: http.Router<Text>) {
   group_routes.add_routes(edit router)
+  site_routes.add_routes(edit router)
   router.health("/healthz", () => true)
 }
 

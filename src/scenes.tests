@@ -16,3 +16,7 @@ pub fn admin() -> TestClient {
 pub fn set_share(group: Str, share: Str) -> Reply {
   admin().put("/groups/{group}", "\{\"share\":{share}}")
 }
+
+pub fn set_rating(site: Str, from: Str, speed: Str) -> Reply {
+  admin().put("/sites/{site}/ratings/{from}", "\{\"speed\":{speed}}")
+}

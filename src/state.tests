@@ -4,6 +4,7 @@
 fn sample() -> State {
   var state = State {}
   state.groups.put("atlas", Group { share: 60 })
+  _ = state.rate_site("cern", Rating { from: 0, speed: 10 })
   state
 }
 
@@ -22,17 +23,29 @@ fn as_admin() -> Tx {
 
 fn as_key(id: Str) -> Tx { saved_state.fake_tx(id, Moment.epoch()) }
 
-test "only an admin changes a group" {
+test "only an admin changes a group or a site" {
+  rule = "only an admin changes a group or a site"
+  faster = Rating { from: 0, speed: 11 }
   expect broken_by(as_admin(), state => state.groups.put("cms", Group { share: 40 })) == ""
-  expect broken_by(as_key("k"), state => state.groups.put("cms", Group { share: 40 }))
-    == "only an admin changes a group"
+  expect broken_by(as_key("k"), state => state.groups.put("cms", Group { share: 40 })) == rule
+  expect broken_by(as_admin(), state => { _ = state.rate_site("cern", faster) }) == ""
+  expect broken_by(as_key("k"), state => { _ = state.rate_site("cern", faster) }) == rule
 }
 
-test "there are at most 1,000 groups" {
-  count = each(1000, 1001)
+test "a day that has a rating always will" {
+  rule = "a day that has a rating always will"
+  later = Ratings(Rating { from: 1, speed: 10 })
+  expect broken_by(as_admin(), state => state.sites.put("cern", later)) == rule
+  expect broken_by(as_admin(), state => state.sites.remove("cern")) == rule
+}
+
+test "there are at most 1,000 groups and 1,000 sites" {
+  (groups, sites) = (each(1000, 1001), each(1000, 1001))
   broken = broken_by(as_admin(), state => {
-    for i in 1..count { state.groups.put("g{i}", Group { share: 0 }) }
+    for i in 1..groups { state.groups.put("g{i}", Group { share: 0 }) }
+    for i in 1..sites { _ = state.rate_site("s{i}", Rating { from: 0, speed: 1 }) }
   })
 
-  expect broken == if count == 1000 { "" } else { "There are too many groups." }
+  expect broken
+    == if max(groups, sites) == 1000 { "" } else { "There are too many groups or sites." }
 }
