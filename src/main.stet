@@ -4,17 +4,19 @@
 import cores
 import settings
 import system
-import server/auth
 import server/config
 import server/http
 import server/saved_state
+import ./access
 import ./group_routes
+import ./key_routes
 import ./site_routes
 import ./state { admin_role, database }
 
 fn add_routes(edit router: http.Router<Text>) {
   group_routes.add_routes(edit router)
   site_routes.add_routes(edit router)
+  key_routes.add_routes(edit router)
   router.health("/healthz", () => true)
 }
 
@@ -33,7 +35,7 @@ pub fn main() {
         host,
         port,
         http_config,
-        request => auth.by_proof(auth.verify_token(request.bearer(), admins), admin_role),
+        request => access.sign_in(request, admins),
         http.coded_errors,
         add_routes,
         store: database.upkeep(),

@@ -20,3 +20,10 @@ pub fn set_share(group: Str, share: Str) -> Reply {
 pub fn set_rating(site: Str, from: Str, speed: Str) -> Reply {
   admin().put("/sites/{site}/ratings/{from}", "\{\"speed\":{speed}}")
 }
+
+pub fn client_for(name: Str, issued: Reply) -> TestClient {
+  as_user(name).with_header("authorization", "Bearer {issued.text_at("token")}")
+}
+
+// Returns a client with a new key for a holder such as "sites/cern" or "groups/atlas".
+pub fn new_key(holder: Str) -> TestClient { client_for(holder, admin().post("/{holder}/keys", "")) }

@@ -1,4 +1,6 @@
 // The stored data, and the rules that every change to it has to follow.
+import error
+import json { Json }
 import server/saved_state { Tx }
 import server/store
 import ./ratings { Rating, Ratings }
@@ -8,9 +10,21 @@ pub const admin_role = 1
 
 pub data Group { share: Share }
 
+// Whom a key was issued to: a site, the leader of a group, or a scheduler, each by name.
+pub type Holder = site(Text) | leader(Text) | scheduler(Text)
+pub Holder is Json
+
+pub data ApiKey { hash: Text, holder: Holder }
+pub data KeyIndexes { hash: store.Index<Text> }
+
+KeyIndexes is store.Indexes<Text, ApiKey> {
+  fn add_keys(edit self, _id: Text, key: ApiKey) { @hash.add_unique(key.hash) }
+}
+
 pub type State {
   pub groups: store.Table<Text, Group> = store.Table(),
   pub sites: store.Table<Text, Ratings> = store.Table(),
+  pub keys: store.Table<Text, ApiKey, store.InMemory, KeyIndexes> = store.Table(),
 }
 
 pub State is store.Tables
@@ -26,15 +40,23 @@ pub fn State.rate_site(edit self, site: Str, rating: Rating) -> Ratings {
 }
 
 pub State is saved_state.Stored {
+  // A key may be revoked while a request that it signed in is waiting for its turn.
+  fn check_caller(self, user: saved_state.AppUser, _now: Moment) {
+    if user.key_hash is not none and not @keys.has(user.id) {
+      fail error.new(401, code: "key_revoked")
+    }
+  }
+
   fn rules(before: State, after: State, edit tx: Tx) {
     // A new table won't compile until it's listed here.
-    State { groups, sites } = after
+    State { groups, sites, keys } = after
     is_admin = tx.role >= admin_role
 
     only_admins = groups.all_changes(before.groups, (_, _, _) => is_admin)
       and sites.all_changes(before.sites, (_, _, _) => is_admin)
+      and keys.all_changes(before.keys, (_, _, _) => is_admin)
 
-    tx.guard_rule("only an admin changes a group or a site", only_admins)
+    tx.guard_rule("only an admin changes a group, a site or a key", only_admins)
 
     still_rated = sites.all_changes(before.sites, (_, old_ratings, new_ratings) => {
       was = old_ratings else return true

@@ -5,6 +5,7 @@ fn sample() -> State {
   var state = State {}
   state.groups.put("atlas", Group { share: 60 })
   _ = state.rate_site("cern", Rating { from: 0, speed: 10 })
+  state.keys.put("k", ApiKey { hash: "00", holder: :site("cern") })
   state
 }
 
@@ -23,13 +24,15 @@ fn as_admin() -> Tx {
 
 fn as_key(id: Str) -> Tx { saved_state.fake_tx(id, Moment.epoch()) }
 
-test "only an admin changes a group or a site" {
-  rule = "only an admin changes a group or a site"
+test "only an admin changes a group, a site or a key" {
+  rule = "only an admin changes a group, a site or a key"
   faster = Rating { from: 0, speed: 11 }
   expect broken_by(as_admin(), state => state.groups.put("cms", Group { share: 40 })) == ""
   expect broken_by(as_key("k"), state => state.groups.put("cms", Group { share: 40 })) == rule
   expect broken_by(as_admin(), state => { _ = state.rate_site("cern", faster) }) == ""
   expect broken_by(as_key("k"), state => { _ = state.rate_site("cern", faster) }) == rule
+  expect broken_by(as_admin(), state => state.keys.remove("k")) == ""
+  expect broken_by(as_key("k"), state => state.keys.remove("k")) == rule
 }
 
 test "a day that has a rating always will" {

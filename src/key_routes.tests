@@ -1,0 +1,43 @@
+import server/scenarios { anonymous, kill, start }
+import ./scenes { admin, client_for, new_key, set_rating, set_share, with_server }
+
+with scenarios
+
+test "a key works until it's revoked, and its token is shown only once" {
+  with_server(() => {
+    issued = admin().post("/schedulers/panda/keys", "")
+    scheduler = client_for("panda", issued)
+    kill()
+    start([])
+    expect scheduler.get("/sites").status() == 200
+    expect anonymous().get("/sites").status() == 401
+
+    listed = admin().get("/keys")
+    expect listed.json_at("keys.0.holder") == `{"scheduler":"panda"}`
+    expect not listed.contains(issued.text_at("token"))
+
+    expect admin().delete("/keys/{issued.text_at("id")}").status() == 204
+    expect admin().delete("/keys/{issued.text_at("id")}").status() == 404
+    expect scheduler.get("/sites").status() == 401
+  })
+}
+
+test "a key needs its site or group to exist" {
+  with_server(() => {
+    expect admin().post("/sites/cern/keys", "").status() == 404
+    expect admin().post("/groups/atlas/keys", "").status() == 404
+  })
+}
+
+test "no key can set a share or a rating, or issue a key" {
+  with_server(() => {
+    _ = set_share("atlas", "50")
+    _ = set_rating("cern", "2027-01-01", "10")
+    for holder in ["sites/cern", "groups/atlas", "schedulers/panda"] {
+      client = new_key(holder)
+      expect client.put("/groups/atlas", `{"share":90}`).status() == 403
+      expect client.put("/sites/cern/ratings/2027-01-01", `{"speed":1}`).status() == 403
+      expect client.post("/{holder}/keys", "").status() == 403
+    }
+  })
+}
