@@ -1,0 +1,64 @@
+// A finished job, and how its work is spread over the days that it ran.
+import ./units { Day }
+
+pub const seconds_per_day = 86_400
+
+// A job is billed for one core for each this much memory, if that's more than its own cores.
+const mb_per_core = 2000
+
+pub type Cores = Int where 1 <= it <= 1_000_000
+pub type Megabytes = Int where 0 <= it <= 2_000_000_000
+pub type Seconds = Int where 0 <= it <= 366 * seconds_per_day
+
+// Seconds since 1970, up to the start of the year 9000.
+pub type Timestamp = Int where 0 <= it <= 221_845_392_000
+
+pub data Job { group: Text, cores: Cores, memory_mb: Megabytes, start: Timestamp, seconds: Seconds }
+
+pub fn Job.end(self) -> Int { @start + @seconds }
+
+pub fn Job.first_day(self) -> Day { @start / seconds_per_day }
+
+// The fewest cores that cover both the job's own and its memory.
+pub fn Job.billed_cores(self) -> Cores {
+  claim result >= @cores and result * mb_per_core >= @memory_mb
+  claim result == @cores or (result - 1) * mb_per_core < @memory_mb
+
+  max(@cores, @memory_mb.ceil_div(mb_per_core))
+}
+
+// The job's total, before any rating is applied.
+pub fn Job.core_seconds(self) -> Size { @billed_cores() * @seconds }
+
+// How much of `day` the job was running for.
+pub spec fn Job.seconds_on(self, day: Int) -> Int {
+  midnight = day * 86_400
+  max(min(@start + @seconds, midnight + 86_400) - max(@start, midnight), 0)
+}
+
+// The part of a job that ran on one day.
+pub data Piece { day: Day, core_seconds: Size }
+
+// Cuts the job at each midnight, and returns its pieces in order. A job of no length has none.
+pub fn Job.pieces(self) -> List<Piece> {
+  claim result.sum(piece => piece.core_seconds) == @core_seconds()
+  claim every i, piece in result { piece.day == @first_day() + i }
+  claim every piece in result {
+    piece.core_seconds > 0 and piece.core_seconds == @billed_cores() * @seconds_on(piece.day)
+  }
+
+  cores = @billed_cores()
+  var pieces = List<Piece>(), from: Int = @start, day: Int = @first_day()
+  while from < @end() {
+    invariant day == @first_day() + pieces.size
+    invariant from == if pieces.is_empty() { @start } else { min(day * seconds_per_day, @end()) }
+    invariant pieces.sum(piece => piece.core_seconds) == cores * (from - @start)
+
+    until = min((day + 1) * seconds_per_day, @end())
+    pieces.push(Piece { day, core_seconds: cores * (until - from) })
+    from = until
+    day += 1
+  }
+
+  pieces
+}
