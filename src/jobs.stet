@@ -47,6 +47,10 @@ pub fn Job.pieces(self) -> List<Piece> {
     piece.core_seconds > 0 and piece.core_seconds == @billed_cores() * @seconds_on(piece.day)
   }
 
+  claim every day: Int {
+    if @seconds_on(day) > 0 { 0 <= day - @first_day() < result.size }
+  }
+
   cores = @billed_cores()
   var pieces = List<Piece>(), from: Int = @start, day: Int = @first_day()
   while from < @end() {

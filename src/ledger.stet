@@ -1,0 +1,63 @@
+// The core-seconds that each group has used at each site on each day.
+//
+// No rating is applied here, and no charge is stored anywhere. Charges are worked out when they're
+// read, so correcting a rating has nothing to rewrite and can leave nothing stale.
+import server/store
+import ./jobs { Job }
+import ./units { Day }
+
+// A ranking reads all of history, which is far quicker with a run of days in each row.
+const days_per_page = 32
+
+pub data Page { core_seconds: [Size; days_per_page] = [0; days_per_page] }
+
+pub fn Page.total(self) -> Int { @core_seconds.sum() }
+
+// A page's key is its group, its site and its number.
+pub type Ledger { pub readonly pages: store.Table<(Text, Text, Int), Page> = store.Table() }
+pub Ledger is store.Tables { may edit }
+
+pub fn Ledger.used(self, group: Text, site: Text, day: Int) -> Size {
+  page = @pages.get((group, site, day.floor_div(days_per_page))) else return 0
+  page.core_seconds[day.floor_mod(days_per_page)]
+}
+
+fn Ledger.set_used(edit self, group: Text, site: Text, day: Day, core_seconds: Size) {
+  claim every g: Text, s: Text, d: Int {
+    @used(g, s, d)
+      == if (g, s, d) == (group, site, day) { core_seconds } else { (old self).used(g, s, d) }
+  }
+
+  key = (group, site, day.floor_div(days_per_page))
+  var page = @pages.get(key) else Page {}
+  page.core_seconds[day.floor_mod(days_per_page)] = core_seconds
+  @pages.put(key, page)
+}
+
+// One group's use of one site on one day would be too large to count.
+pub data Overflow {}
+
+// Adds each of the job's pieces to its day.
+pub fn Ledger.book(edit self, site: Text, job: Job) {
+  claim if succeeds {
+    every g: Text, s: Text, d: Int {
+      @used(g, s, d) == (old self).used(g, s, d) + part_of(job, site, g, s, d)
+    }
+  }
+
+  for done, piece in job.pieces() {
+    invariant every g: Text, s: Text, d: Int {
+      @used(g, s, d)
+        == (old self).used(g, s, d)
+          + if d < job.first_day() + done { part_of(job, site, g, s, d) } else { 0 }
+    }
+
+    total = Size.of(@used(job.group, site, piece.day) + piece.core_seconds) else fail Overflow {}
+    @set_used(job.group, site, piece.day, total)
+  }
+}
+
+// What a job that ran at `ran_at` adds to this group's use of this site on this day.
+pub spec fn part_of(job: Job, ran_at: Text, group: Text, site: Text, day: Int) -> Int {
+  if group == job.group and site == ran_at { job.billed_cores() * job.seconds_on(day) } else { 0 }
+}

@@ -1,0 +1,20 @@
+const day_length = 86_400
+
+fn job(start: Int, seconds: Int) -> Job {
+  Job { group: "atlas", cores: 2, memory_mb: 0, start, seconds }
+}
+
+test "jobs add up day by day, across the end of a page" {
+  var ledger = Ledger {}
+  ledger.book("cern", job(32 * day_length - 10, 30))
+  ledger.book("cern", job(32 * day_length, 5))
+  expect [30, 31, 32, 33].map(day => ledger.used("atlas", "cern", day)) == [0, 20, 50, 0]
+  expect ledger.used("cms", "cern", 32) == 0 and ledger.used("atlas", "ral", 32) == 0
+}
+
+test "a day that can't be counted is refused" {
+  var ledger = Ledger {}
+  ledger.set_used("atlas", "cern", 0, (1 << 56) - 2)
+  ledger.book("cern", job(0, 1))
+  expect ledger.book("cern", job(0, 1)) fails Overflow {}
+}
