@@ -1,9 +1,10 @@
 // Who is calling, and what they may do. An admin may do anything.
 import codec
+import error
 import server/auth
 import server/config
 import server/http
-import ./state { admin_role, database }
+import ./state { admin_role, database, Holder, State }
 
 // A caller is an admin from the settings, or a stored key, whose id is then the caller's.
 pub fn sign_in(request: http.SignInRequest, admins: config.Tokens) -> auth.SignIn<Text> {
@@ -15,4 +16,15 @@ pub fn sign_in(request: http.SignInRequest, admins: config.Tokens) -> auth.SignI
     (id, _) = database.state().keys.find(it => it.hash, codec.hex(hash)) else return :unknown
     :found(id, 0)
   })
+}
+
+// Fails unless the caller may report and look up this site's jobs.
+pub fn check_site(state: State, caller: http.SignedIn<Text>, site: Str) {
+  check_holder(state, caller, :site(site))
+}
+
+fn check_holder(state: State, caller: http.SignedIn<Text>, holder: Holder) {
+  if caller.role < admin_role and state.keys.get(caller.id)?.holder != holder {
+    fail error.forbidden()
+  }
 }

@@ -17,6 +17,8 @@ pub fn Page.total(self) -> Int { @core_seconds.sum() }
 pub type Ledger { pub readonly pages: store.Table<(Text, Text, Int), Page> = store.Table() }
 pub Ledger is store.Tables { may edit }
 
+pub fn Ledger.new() -> Ledger { Ledger {} }
+
 pub fn Ledger.used(self, group: Text, site: Text, day: Int) -> Size {
   page = @pages.get((group, site, day.floor_div(days_per_page))) else return 0
   page.core_seconds[day.floor_mod(days_per_page)]

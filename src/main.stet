@@ -7,8 +7,10 @@ import system
 import server/config
 import server/http
 import server/saved_state
+import server/saved_state_disk
 import ./access
 import ./group_routes
+import ./job_routes
 import ./key_routes
 import ./site_routes
 import ./state { admin_role, database }
@@ -16,6 +18,7 @@ import ./state { admin_role, database }
 fn add_routes(edit router: http.Router<Text>) {
   group_routes.add_routes(edit router)
   site_routes.add_routes(edit router)
+  job_routes.add_routes(edit router)
   key_routes.add_routes(edit router)
   router.health("/healthz", () => true)
 }
@@ -29,7 +32,7 @@ pub fn main() {
 
   // Check the settings first, since opening the data may upgrade it, and that can't be undone.
   http_config.validate(host)
-  with saved_state.Store = database.open() {
+  with saved_state.Store = saved_state_disk.open(database) {
     cores.each(config.core_count(port), _ => {
       http.serve(
         host,

@@ -1,5 +1,6 @@
 // Helpers for the tests that run the real server on a simulated network, disk and clock. A scene
 // starts on 2027-03-01, just after 09:00 UTC.
+import json { Json }
 import server/scenarios { Reply, TestClient, as_user }
 import ./main
 
@@ -27,3 +28,23 @@ pub fn client_for(name: Str, issued: Reply) -> TestClient {
 
 // Returns a client with a new key for a holder such as "sites/cern" or "groups/atlas".
 pub fn new_key(holder: Str) -> TestClient { client_for(holder, admin().post("/{holder}/keys", "")) }
+
+// Adds the groups atlas and cms, and the sites cern and ral, whose speeds are 10 and 4.
+pub fn set_up_grid() {
+  for group in ["atlas", "cms"] { expect set_share(group, "40").status() == 200 }
+  expect set_rating("cern", "2027-01-01", "10").status() == 200
+  expect set_rating("ral", "2027-01-01", "4").status() == 200
+}
+
+pub data SentJob is Json {
+  id: Text = "j1",
+  group: Text = "atlas",
+  cores: Int = 1,
+  memory_mb: Int = 0,
+  started_at: Text = "2027-03-01T00:00:00Z",
+  seconds: Int = 3600,
+}
+
+pub fn report(client: TestClient, site: Str, jobs: [SentJob]) -> Reply {
+  client.post("/sites/{site}/jobs", json.object().put("jobs", jobs).finish())
+}

@@ -3,6 +3,8 @@ import error
 import json { Json }
 import server/saved_state { Tx }
 import server/store
+import ./jobs { Job }
+import ./ledger { Ledger }
 import ./ratings { Rating, Ratings }
 import ./units { Share, whole }
 
@@ -25,6 +27,10 @@ pub type State {
   pub groups: store.Table<Text, Group> = store.Table(),
   pub sites: store.Table<Text, Ratings> = store.Table(),
   pub keys: store.Table<Text, ApiKey, store.InMemory, KeyIndexes> = store.Table(),
+
+  // By site and id. Rankings never read these, and there may be millions, so they're on disk.
+  pub jobs: store.Table<(Text, Text), Job, store.OnDisk> = store.Table(),
+  pub ledger: Ledger = Ledger(),
 }
 
 pub State is store.Tables
@@ -49,7 +55,7 @@ pub State is saved_state.Stored {
 
   fn rules(before: State, after: State, edit tx: Tx) {
     // A new table won't compile until it's listed here.
-    State { groups, sites, keys } = after
+    State { groups, sites, keys, jobs, ledger } = after
     is_admin = tx.role >= admin_role
 
     only_admins = groups.all_changes(before.groups, (_, _, _) => is_admin)
@@ -57,6 +63,19 @@ pub State is saved_state.Stored {
       and keys.all_changes(before.keys, (_, _, _) => is_admin)
 
     tx.guard_rule("only an admin changes a group, a site or a key", only_admins)
+
+    holder = before.keys.get(tx.user_id)?.holder
+    own_usage = jobs.all_changes(before.jobs, ((site, _), _, _) => holder == :site(site))
+      and ledger.pages.all_changes(
+        before.ledger.pages,
+        ((_, site, _), _, _) => holder == :site(site),
+      )
+
+    tx.guard_rule("only a site or an admin changes its usage", is_admin or own_usage)
+
+    booked = ledger.pages.total_change(before.ledger.pages, page => page.total())
+    reported = jobs.total_change(before.jobs, job => job.core_seconds())
+    tx.guard_rule("the ledger adds up to the jobs", booked == reported)
 
     still_rated = sites.all_changes(before.sites, (_, old_ratings, new_ratings) => {
       was = old_ratings else return true

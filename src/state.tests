@@ -52,3 +52,25 @@ test "there are at most 1,000 groups and 1,000 sites" {
   expect broken
     == if max(groups, sites) == 1000 { "" } else { "There are too many groups or sites." }
 }
+
+fn an_hour() -> Job {
+  Job { group: "atlas", cores: 1, memory_mb: 0, start: 0, seconds: 3600 }
+}
+
+fn add_job(edit state: State, site: Str) {
+  state.jobs.insert((site, "j1"), an_hour())
+  state.ledger.book(site, an_hour())
+}
+
+test "only a site or an admin changes its usage" {
+  expect broken_by(as_key("k"), state => add_job(edit state, "cern")) == ""
+  expect broken_by(as_admin(), state => add_job(edit state, "ral")) == ""
+  expect broken_by(as_key("k"), state => add_job(edit state, "ral"))
+    == "only a site or an admin changes its usage"
+}
+
+test "the ledger adds up to the jobs" {
+  rule = "the ledger adds up to the jobs"
+  expect broken_by(as_admin(), state => state.ledger.book("cern", an_hour())) == rule
+  expect broken_by(as_admin(), state => state.jobs.insert(("cern", "j1"), an_hour())) == rule
+}

@@ -1,0 +1,89 @@
+// The routes with which sites report their finished jobs.
+import error
+import json { Json }
+import server/http { Request, Response, SignedIn }
+import server/verbs { Verbs }
+import ./access
+import ./jobs { Cores, Job, Megabytes, Seconds, Timestamp }
+import ./reporting { Refusal }
+import ./state { database }
+import ./units { Name }
+
+pub fn add_routes(edit router: http.Router<Text>) {
+  router.with(http.Options { max_body: 1 << 20 }, group => {
+    group.write("POST /sites/:site/jobs", report_jobs)
+  })
+}
+
+const id_letters = ascii_set_where(c => {
+  c is 'a'..='z' | 'A'..='Z' | '0'..='9' | '-' | '_' | '.' | ':' | '#' | '@'
+})
+
+// A site's own name for a job. It has to work as a part of a path, which ".." wouldn't.
+type JobId = Text
+  where 1 <= it.size <= 200 and it.bytes.all(c => id_letters.has(c)) and not it.starts_with("."),
+    "must be 1 to 200 letters, digits and -_.:#@, and not begin with a dot"
+
+data ReportedJob {
+  id: JobId,
+  group: Name,
+  cores: Cores,
+  memory_mb: Megabytes,
+  started_at: Moment,
+  seconds: Seconds,
+}
+
+type ReportedJobs = List<ReportedJob> where it.size <= 1000
+data Report is Json { jobs: ReportedJobs }
+data Receipt is Json { recorded: Int = 0, repeated: Int = 0 }
+
+// The whole report is saved or none of it is, so a site can always just send it again.
+fn report_jobs(caller: SignedIn<Text>, request: Request, site: Name, report: Report) -> Response {
+  database.write(request, caller, (state, tx) => {
+    access.check_site(state, caller, site)
+    if not state.sites.has(site) { fail error.not_found() }
+
+    var receipt = Receipt {}
+    for index, reported in report.jobs {
+      job = job_from(reported, index)
+      outcome = reporting.record(
+        edit state,
+        site,
+        reported.id,
+        job,
+        tx.now.seconds(),
+      ) catch refusal {
+        fail error.with_field(error_for(refusal), "jobs[{index}]")
+      }
+
+      match outcome {
+        :recorded => receipt.recorded += 1
+        :repeated => receipt.repeated += 1
+      }
+    }
+
+    http.json_of(200, receipt)
+  })
+}
+
+fn job_from(reported: ReportedJob, index: Int) -> Job {
+  start = error.check_field(
+    "jobs[{index}].started_at",
+    Timestamp.of(reported.started_at.seconds()),
+    "must be between 1970 and 9000",
+  )
+
+  ReportedJob { group, cores, memory_mb, seconds, .. } = reported
+  Job { group, cores, memory_mb, start, seconds }
+}
+
+fn error_for(refusal: Refusal) -> error.Error {
+  code: error.Sentence = "{refusal}"
+  match refusal {
+    :id_reused => error.conflict("has the id of a different job", code)
+    :unknown_group => error.new(422, "is for a group that doesn't exist", code)
+    :not_finished => error.new(422, "ends in the future", code)
+    :no_rating => error.new(422, "starts before the site's first rating", code)
+    :too_much_usage => error.new(422, "makes a day's usage too large to count", code)
+  }
+}

@@ -1,0 +1,76 @@
+import tasks
+import server/scenarios { kill, start }
+import ./scenes { admin, new_key, report, SentJob, set_up_grid, with_server }
+
+with scenarios
+
+test "a job is recorded once, however often it's sent" {
+  with_server(() => {
+    set_up_grid()
+    cern = new_key("sites/cern")
+    expect report(cern, "cern", [SentJob {}, SentJob {}]).body == `{"recorded":1,"repeated":1}`
+    kill()
+    start([])
+    expect report(cern, "cern", [SentJob {}]).body == `{"recorded":0,"repeated":1}`
+
+    // Each site has its own ids.
+    expect report(admin(), "ral", [SentJob {}]).body == `{"recorded":1,"repeated":0}`
+  })
+}
+
+test "one bad job refuses the whole report, and the reply says which" {
+  with_server(() => {
+    set_up_grid()
+    for (job, status, code) in [
+      (SentJob { cores: 2 }, 409, "id_reused"),
+      (SentJob { id: "j2", group: "babar" }, 422, "unknown_group"),
+      (SentJob { id: "j2", seconds: 10 * 3600 }, 422, "not_finished"),
+      (SentJob { id: "j2", started_at: "2026-12-31T23:59:59Z" }, 422, "no_rating"),
+    ] {
+      reply = report(admin(), "cern", [SentJob {}, job])
+      expect reply.status() == status and reply.text_at("error") == code
+      expect reply.text_at("field") == "jobs[1]"
+    }
+
+    expect report(admin(), "cern", [SentJob {}]).int_at("recorded") == 1
+  })
+}
+
+test "a job that's out of range is refused" {
+  with_server(() => {
+    set_up_grid()
+    for job in [
+      SentJob { id: "" },
+      SentJob { id: ".." },
+      SentJob { id: "a/b" },
+      SentJob { cores: 0 },
+      SentJob { memory_mb: -1 },
+      SentJob { seconds: -1 },
+      SentJob { seconds: 366 * 86_400 + 1 },
+      SentJob { started_at: "1969-12-31T23:59:59.5Z" },
+      SentJob { started_at: "9999-01-01T00:00:00Z" },
+    ] {
+      expect report(admin(), "cern", [job]).status() == 400
+    }
+  })
+}
+
+test "only the site itself or an admin reports its jobs" {
+  with_server(() => {
+    set_up_grid()
+    for holder in ["sites/ral", "groups/atlas", "schedulers/cern"] {
+      expect report(new_key(holder), "cern", [SentJob {}]).status() == 403
+    }
+
+    expect report(admin(), "nowhere", [SentJob {}]).status() == 404
+  })
+}
+
+test "when one job is sent three times at once, it's recorded once" {
+  with_server(() => {
+    set_up_grid()
+    replies =
+      simulate(only: [], () => tasks.map_index(3, _ => report(admin(), "cern", [SentJob {}])))
+    expect replies.sum(reply => reply.int_at("recorded")) == 1
+  })
+}

@@ -1,0 +1,36 @@
+// Accepting a site's report of a finished job.
+import ./jobs { Job }
+import ./ledger { part_of }
+import ./state { State }
+
+pub type Outcome = recorded | repeated
+pub type Refusal = id_reused | unknown_group | not_finished | no_rating | too_much_usage
+
+// Records a job and books it, unless the site has already reported the very same one. `now` is in
+// seconds since 1970. After a failure, the caller has to discard the State.
+pub fn record(edit state: State, site: Text, id: Text, job: Job, now: Int) -> Outcome {
+  claim if succeeds { state.jobs.row((site, id)) == job }
+  claim if succeeds {
+    (result is :repeated) == ((old state).jobs.row((site, id)) is not none)
+  }
+
+  claim if succeeds and result is :repeated { identical(state, old state) }
+  claim if succeeds and result is :recorded {
+    every g: Text, s: Text, d: Int {
+      state.ledger.used(g, s, d) == (old state).ledger.used(g, s, d) + part_of(job, site, g, s, d)
+    }
+  }
+
+  if state.jobs.get((site, id)) is some(earlier) {
+    if earlier != job { fail Refusal.id_reused }
+    return :repeated
+  }
+
+  if not state.groups.has(job.group) { fail Refusal.unknown_group }
+  if job.end() > now { fail Refusal.not_finished }
+  if state.sites.get(site)?.speed_on(job.first_day()) is none { fail Refusal.no_rating }
+
+  state.ledger.book(site, job) catch _ { fail Refusal.too_much_usage }
+  state.jobs.insert((site, id), job)
+  :recorded
+}
