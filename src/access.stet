@@ -23,6 +23,11 @@ pub fn check_site(state: State, caller: http.SignedIn<Text>, site: Str) {
   check_holder(state, caller, :site(site))
 }
 
+// Fails unless the caller may see this group's details.
+pub fn check_leader(state: State, caller: http.SignedIn<Text>, group: Str) {
+  check_holder(state, caller, :leader(group))
+}
+
 fn check_holder(state: State, caller: http.SignedIn<Text>, holder: Holder) {
   if caller.role < admin_role and state.keys.get(caller.id)?.holder != holder {
     fail error.forbidden()

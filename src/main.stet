@@ -9,6 +9,7 @@ import server/http
 import server/saved_state
 import server/saved_state_disk
 import ./access
+import ./charge_routes
 import ./group_routes
 import ./job_routes
 import ./key_routes
@@ -19,6 +20,7 @@ fn add_routes(edit router: http.Router<Text>) {
   group_routes.add_routes(edit router)
   site_routes.add_routes(edit router)
   job_routes.add_routes(edit router)
+  charge_routes.add_routes(edit router)
   key_routes.add_routes(edit router)
   router.health("/healthz", () => true)
 }

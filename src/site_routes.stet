@@ -54,15 +54,13 @@ fn put_rating(
 
 fn delete_rating(admin: Staff<Text>, request: Request, site: Name, from: Date) -> Response {
   database.write(request, admin, (state, _) => {
-    var ratings = error.found(state.sites.get(site))
-    ratings.remove(from.day_number()) catch e {
+    state.remove_rating(site, from.day_number()) catch e {
       fail match e {
         :no_such_rating => error.not_found()
         :first_rating => error.conflict("Add an earlier rating first.", code: "first_rating")
       }
     }
 
-    state.sites.put(site, ratings)
     http.empty(204)
   })
 }

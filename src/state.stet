@@ -5,8 +5,8 @@ import server/saved_state { Tx }
 import server/store
 import ./jobs { Job }
 import ./ledger { Ledger }
-import ./ratings { Rating, Ratings }
-import ./units { Share, whole }
+import ./ratings { Rating, Ratings, RemoveError }
+import ./units { Day, Share, whole }
 
 pub const admin_role = 1
 
@@ -37,12 +37,56 @@ pub State is store.Tables
 
 pub const database = saved_state.Database<State>.new()
 
+// The ratings of a site that has usage.
+pub fn State.ratings_of(self, site: Str) -> Ratings {
+  @sites.get(site) else panic("a site is never removed")
+}
+
+// What a group is charged for one day at one site, as an Amount.
+pub spec fn State.charged(self, group: Text, site: Text, day: Day) -> Int {
+  speed = @sites.row(site)?.speed_on(day) else return 0
+  @ledger.used(group, site, day) * speed.units
+}
+
+// Whether the two differ in nothing but this site's ratings.
+spec fn State.only_rerates(self, before: State, site: Text) -> Bool {
+  identical(self, State { ..before, sites: @sites }) and @sites.differs_only_at(before.sites, site)
+}
+
 // Adds or corrects one of a site's ratings, and returns them all. The first one creates the site.
-pub fn State.rate_site(edit self, site: Str, rating: Rating) -> Ratings {
+pub fn State.rate_site(edit self, site: Text, rating: Rating) -> Ratings {
+  claim @only_rerates(old self, site)
+  claim every group: Text, other: Text, day: Day {
+    other == site or @charged(group, other, day) == (old self).charged(group, other, day)
+  }
+
+  // At the site itself, the days that this rating covers are charged at its speed, and no others.
+  claim if (old self).sites.row(site) is some(was) {
+    every group: Text, day: Day {
+      @charged(group, site, day)
+        == if was.governs(rating.from, day) {
+          @ledger.used(group, site, day) * rating.speed.units
+        } else {
+          (old self).charged(group, site, day)
+        }
+    }
+  }
+
   var ratings = @sites.get(site) else Ratings(rating)
   ratings.set(rating)
   @sites.put(site, ratings)
   ratings
+}
+
+pub fn State.remove_rating(edit self, site: Text, from: Day) {
+  claim @only_rerates(old self, site)
+  claim every group: Text, other: Text, day: Day {
+    other == site or @charged(group, other, day) == (old self).charged(group, other, day)
+  }
+
+  var ratings = @sites.get(site) else fail RemoveError.no_such_rating
+  ratings.remove(from)
+  @sites.put(site, ratings)
 }
 
 pub State is saved_state.Stored {

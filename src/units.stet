@@ -24,3 +24,12 @@ pub type Hundredths = Decimal(2)
 
 // How many common units one core of a site delivers in a second, such as its HEPScore per core.
 pub type Speed = Hundredths where 0.01 <= it <= 10_000
+
+// Computing in the common unit, counted in hundredths. The unit is one second of a core whose speed
+// is 1. A Speed has two places too, so a charge is never rounded.
+pub type Amount = i128 where it >= 0
+
+// Amounts are sent as text, since they can have more digits than a JSON reader would keep.
+pub fn amount_text(amount: Amount) -> Text { "{amount / 100}.{Int(amount % 100).zero_pad(2)}" }
+
+expect amount_text(5) == "0.05" and amount_text(123_450) == "1234.50"

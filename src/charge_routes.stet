@@ -1,0 +1,85 @@
+// The routes that show what was charged, for one job or for a group's month.
+import error
+import json { Json }
+import time { Date, YearMonth }
+import server/http { Request, SignedIn }
+import server/verbs { Verbs }
+import ./access
+import ./charges { Charge }
+import ./state { database }
+import ./units { Amount, amount_text, Name, Speed }
+
+pub fn add_routes(edit router: http.Router<Text>) {
+  router.read("GET /sites/:site/jobs/:id", show_job)
+  router.read("GET /groups/:group/charges/:month", show_month)
+}
+
+data ChargeView { date: Date, site: Text, core_seconds: Int, speed: Speed, charge: Text }
+
+fn charge_view(site: Str, charge: Charge) -> ChargeView {
+  ChargeView {
+    date: Date.from_day_number(charge.day),
+    site,
+    core_seconds: charge.core_seconds,
+    speed: charge.speed,
+    charge: amount_text(charge.amount),
+  }
+}
+
+data JobView is Json {
+  id: Text,
+  group: Text,
+  cores: Int,
+  memory_mb: Int,
+  started_at: Moment,
+  seconds: Int,
+  billed_cores: Int,
+  charges: List<ChargeView>,
+  total: Text,
+}
+
+fn show_job(caller: SignedIn<Text>, request: Request, site: Name, id: Str) -> JobView {
+  database.read(request, state => {
+    access.check_site(state, caller, site)
+    job = error.found(state.jobs.get((site, id)))
+    bill = charges.bill_for(job, state.ratings_of(site))
+    JobView {
+      id,
+      group: job.group,
+      cores: job.cores,
+      memory_mb: job.memory_mb,
+      started_at: Moment.from_seconds(job.start),
+      seconds: job.seconds,
+      billed_cores: job.billed_cores(),
+      charges: bill.days.map(charge => charge_view(site, charge)),
+      total: amount_text(bill.total),
+    }
+  })
+}
+
+data MonthView is Json { group: Text, month: YearMonth, charges: List<ChargeView>, total: Text }
+
+fn show_month(
+  caller: SignedIn<Text>,
+  request: Request,
+  group: Name,
+  month: YearMonth,
+) -> MonthView {
+  database.read(request, state => {
+    access.check_leader(state, caller, group)
+    if not state.groups.has(group) { fail error.not_found() }
+
+    var views = List<ChargeView>(), total: Amount = 0
+    for (site, ratings) in state.sites.all().to_list() {
+      for day in month.first_day().day_number()..=month.last_day().day_number() {
+        core_seconds = state.ledger.used(group, site, day)
+        if core_seconds == 0 { continue }
+        charge = charges.charge_for(ratings, day, core_seconds)
+        total += charge.amount
+        views.push(charge_view(site, charge))
+      }
+    }
+
+    MonthView { group, month, charges: views, total: amount_text(total) }
+  })
+}
