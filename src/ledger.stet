@@ -24,6 +24,16 @@ pub fn Ledger.used(self, group: Text, site: Text, day: Int) -> Size {
   page.core_seconds[day.floor_mod(days_per_page)]
 }
 
+// Calls `visit` with each day on which the group used the site, and its core-seconds.
+pub fn Ledger.each_day(self, group: Text, site: Text, visit: fn(Day, Size)) {
+  for row in @pages.all().under((group, site)) {
+    (_, _, number) = row.key()
+    for offset, core_seconds in row.value().core_seconds {
+      if core_seconds > 0 { visit(number * days_per_page + offset, core_seconds) }
+    }
+  }
+}
+
 fn Ledger.set_used(edit self, group: Text, site: Text, day: Day, core_seconds: Size) {
   claim every g: Text, s: Text, d: Int {
     @used(g, s, d)

@@ -13,7 +13,9 @@ import ./charge_routes
 import ./group_routes
 import ./job_routes
 import ./key_routes
+import ./policy
 import ./site_routes
+import ./standing_routes
 import ./state { admin_role, database }
 
 fn add_routes(edit router: http.Router<Text>) {
@@ -21,6 +23,7 @@ fn add_routes(edit router: http.Router<Text>) {
   site_routes.add_routes(edit router)
   job_routes.add_routes(edit router)
   charge_routes.add_routes(edit router)
+  standing_routes.add_routes(edit router)
   key_routes.add_routes(edit router)
   router.health("/healthz", () => true)
 }
@@ -30,11 +33,13 @@ pub fn main() {
   host = settings.host("HOST") else "127.0.0.1"
   port = settings.port("PORT") else 8080
   admins = config.tokens_from_env("ADMIN_TOKENS")
+  grid_policy = policy.from_settings()
   http_config = http.Config { max_body: 65_536, staff_role: admin_role }
 
   // Check the settings first, since opening the data may upgrade it, and that can't be undone.
   http_config.validate(host)
-  with saved_state.Store = saved_state_disk.open(database) {
+  with saved_state.Store = saved_state_disk.open(database),
+      settings.Given = settings.give(grid_policy) {
     cores.each(config.core_count(port), _ => {
       http.serve(
         host,

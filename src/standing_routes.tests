@@ -1,0 +1,50 @@
+import server/scenarios { day, kill, move_clock, start }
+import ./scenes { admin, new_key, report, SentJob, set_up_grid, with_server }
+
+with scenarios
+
+fn usage_of(group: Str) -> Text { admin().get("/groups/{group}").text_at("faded_usage") }
+
+test "usage at all sites adds up, and fades at each midnight" {
+  with_server(() => {
+    set_up_grid()
+    for site in ["cern", "ral"] { _ = report(admin(), site, [SentJob {}]) }
+    expect usage_of("atlas") == "50400.00" and usage_of("cms") == "0.00"
+    move_clock(14h)
+    expect usage_of("atlas") == "50400.00"
+    move_clock(1h)
+    expect usage_of("atlas") == "45360.00"
+
+    kill()
+    start(["DAILY_FADE=50"])
+    expect usage_of("atlas") == "25200.00"
+  })
+}
+
+test "a job that's reported late has faded since it ran" {
+  with_server(() => {
+    set_up_grid()
+    _ = report(admin(), "cern", [SentJob { started_at: "2027-02-27T12:00:00Z" }])
+    expect usage_of("atlas") == "29160.00"
+  })
+}
+
+test "if the clock is set back, a day that's ahead counts again when it comes" {
+  with_server(() => {
+    set_up_grid()
+    _ = report(admin(), "cern", [SentJob {}])
+    move_clock(-day)
+    expect usage_of("atlas") == "0.00"
+    move_clock(day)
+    expect usage_of("atlas") == "36000.00"
+  })
+}
+
+test "a leader sees only their own group" {
+  with_server(() => {
+    set_up_grid()
+    expect new_key("groups/atlas").get("/groups/atlas").status() == 200
+    expect new_key("groups/cms").get("/groups/atlas").status() == 403
+    expect admin().get("/groups/babar").status() == 404
+  })
+}
