@@ -7,7 +7,7 @@ import ./main
 const admin_token = "a-long-token-for-the-admin"
 
 pub fn with_server(scene: fn()) {
-  scenarios.run(main.main, settings: ["ADMIN_TOKENS=root:{admin_token}"], scene)
+  scenarios.run(main.main, settings: ["ADMIN_TOKENS=root:{admin_token}", "CAPACITY=100"], scene)
 }
 
 pub fn admin() -> TestClient {

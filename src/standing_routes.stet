@@ -1,5 +1,6 @@
 // The routes that show where groups stand today.
 import error
+import format { Flat }
 import json { Json }
 import settings
 import time { Date }
@@ -7,20 +8,55 @@ import server/http { Request, SignedIn }
 import server/verbs { Verbs }
 import ./access
 import ./policy { Policy }
-import ./state { database }
+import ./ranking { Account }
+import ./state { database, State }
 import ./units { amount_text, Name, Share }
 import ./usage
 
-pub fn add_routes(edit router: http.Router<Text>) { router.read("GET /groups/:group", show_group) }
+pub fn add_routes(edit router: http.Router<Text>) {
+  router.read("GET /rankings", show_rankings)
+  router.read("GET /groups/:group", show_group)
+}
 
-data GroupView is Json { date: Date, group: Text, share: Share, faded_usage: Text }
+data Standing { group: Text, share: Share, faded_usage: Text, allowance: Text, priority: Int }
+
+fn standing(account: Account, grid: Policy) -> Standing {
+  Standing {
+    group: account.group,
+    share: account.share,
+    faded_usage: amount_text(account.usage),
+    allowance: amount_text(grid.allowance(account.share)),
+    priority: account.priority(grid),
+  }
+}
+
+fn account_of(state: State, group: Text, today: Date, grid: Policy) -> Account {
+  share = error.found(state.groups.get(group)).share
+  Account { group, share, usage: usage.faded_usage(state, group, today.day_number(), grid.fade) }
+}
+
+data RankView { rank: Int, standing: Flat<Standing> }
+data RankingsView is Json { date: Date, groups: List<RankView> }
+
+fn show_rankings(_: SignedIn<Text>, request: Request) -> RankingsView {
+  (grid, today) = (settings.Given<Policy>.get(), time.date(Clock.now()))
+  database.read(request, state => {
+    accounts = state.groups.all().keys().map(group => account_of(state, group, today, grid))
+    groups = ranking.rank(accounts, grid).map(place => {
+      RankView { rank: place.rank, standing: Flat(standing(place.account, grid)) }
+    })
+
+    RankingsView { date: today, groups }
+  })
+}
+
+data GroupView is Json { date: Date, standing: Flat<Standing> }
 
 fn show_group(caller: SignedIn<Text>, request: Request, group: Name) -> GroupView {
-  (rules, today) = (settings.Given<Policy>.get(), time.date(Clock.now()))
+  (grid, today) = (settings.Given<Policy>.get(), time.date(Clock.now()))
   database.read(request, state => {
     access.check_leader(state, caller, group)
-    share = error.found(state.groups.get(group)).share
-    faded = usage.faded_usage(state, group, today.day_number(), rules.fade)
-    GroupView { date: today, group, share, faded_usage: amount_text(faded) }
+    account = account_of(state, group, today, grid)
+    GroupView { date: today, standing: Flat(standing(account, grid)) }
   })
 }

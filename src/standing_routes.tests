@@ -1,5 +1,5 @@
 import server/scenarios { day, kill, move_clock, start }
-import ./scenes { admin, new_key, report, SentJob, set_up_grid, with_server }
+import ./scenes { admin, new_key, report, SentJob, set_rating, set_up_grid, with_server }
 
 with scenarios
 
@@ -46,5 +46,23 @@ test "a leader sees only their own group" {
     expect new_key("groups/atlas").get("/groups/atlas").status() == 200
     expect new_key("groups/cms").get("/groups/atlas").status() == 403
     expect admin().get("/groups/babar").status() == 404
+  })
+}
+
+test "the ranking follows faded usage, and a corrected rating can turn it around" {
+  with_server(() => {
+    set_up_grid()
+    scheduler = new_key("schedulers/panda")
+    _ = report(admin(), "cern", [SentJob { group: "atlas", cores: 96 }])
+    _ = report(admin(), "ral", [SentJob { group: "cms", cores: 96 }])
+
+    rankings = scheduler.get("/rankings")
+    expect rankings.text_at("date") == "2027-03-01" and rankings.text_at("groups.0.group") == "cms"
+    expect rankings.int_at("groups.1.rank") == 2
+    expect rankings.text_at("groups.1.allowance") == "34560000.00"
+    expect rankings.int_at("groups.1.priority") == 909_091
+
+    _ = set_rating("cern", "2027-01-01", "3.99")
+    expect scheduler.get("/rankings").text_at("groups.0.group") == "atlas"
   })
 }
