@@ -10,6 +10,7 @@ import ./access
 import ./policy { Policy }
 import ./ranking { Account }
 import ./state { database, State }
+import ./throttle
 import ./units { amount_text, Name, Share }
 import ./usage
 
@@ -18,7 +19,16 @@ pub fn add_routes(edit router: http.Router<Text>) {
   router.read("GET /groups/:group", show_group)
 }
 
-data Standing { group: Text, share: Share, faded_usage: Text, allowance: Text, priority: Int }
+data Standing {
+  group: Text,
+  share: Share,
+  faded_usage: Text,
+  allowance: Text,
+  priority: Int,
+  throttle: Share?,
+}
+
+Standing is Json { writes_null = true }
 
 fn standing(account: Account, grid: Policy) -> Standing {
   Standing {
@@ -27,6 +37,7 @@ fn standing(account: Account, grid: Policy) -> Standing {
     faded_usage: amount_text(account.usage),
     allowance: amount_text(grid.allowance(account.share)),
     priority: account.priority(grid),
+    throttle: throttle.cap(account, grid),
   }
 }
 

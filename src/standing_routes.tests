@@ -66,3 +66,21 @@ test "the ranking follows faded usage, and a corrected rating can turn it around
     expect scheduler.get("/rankings").text_at("groups.0.group") == "atlas"
   })
 }
+
+test "a group is throttled only for using more than its share" {
+  with_server(() => {
+    set_up_grid()
+
+    // 40% of this grid is four of cern's cores.
+    started_at = "2027-01-01T00:00:00Z"
+    _ = report(admin(), "cern", [
+      SentJob { id: "a", group: "atlas", cores: 4, started_at, seconds: 59 * 86_400 },
+      SentJob { id: "c", group: "cms", cores: 8, started_at, seconds: 59 * 86_400 },
+    ])
+
+    rankings = admin().get("/rankings")
+    expect rankings.text_at("groups.0.group") == "atlas"
+    expect rankings.json_at("groups.0.throttle") == "null"
+    expect rankings.json_at("groups.1.throttle") == "22.27"
+  })
+}

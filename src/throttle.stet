@@ -1,0 +1,47 @@
+// Holding back a group whose faded usage is over its allowance.
+import ./fading { Fade, faded_sum }
+import ./policy { Policy }
+import ./ranking { Account }
+import ./units { Amount, Share }
+
+// The most of the grid that schedulers should let the group occupy, or none if it isn't throttled.
+// At twice its allowance, a group gets half of its share.
+pub fn cap(account: Account, policy: Policy) -> Share? {
+  claim (result is none) == (account.usage <= policy.allowance(account.share))
+
+  // A throttle gives no more than the share, and never shuts out a group that has one.
+  claim if result is some(percent) {
+    percent <= account.share and (percent > 0 or account.share == 0)
+  }
+
+  allowance = policy.allowance(account.share)
+  if account.usage <= allowance { return none }
+  withheld = i128(account.share.units) * (account.usage - allowance) / account.usage
+  Share.units(account.share.units - Int(withheld))
+}
+
+// `daily` is all of the group's charges, day by day.
+pub proof fn keeping_to_a_share_is_never_throttled(
+  account: Account,
+  daily: [Amount],
+  policy: Policy,
+) {
+  require account.usage == faded_sum(daily, policy.fade)
+
+  // A day of the whole grid is capacity * 86,400 units, and both sides are in hundredths.
+  require every charged in daily {
+    charged * 10_000 <= policy.capacity * 86_400 * 100 * account.share.units
+  }
+
+  claim cap(account, policy) is none
+
+  faded_sum_is_bounded(daily, policy.fade, policy.daily_share(account.share))
+}
+
+proof fn faded_sum_is_bounded(daily: [Amount], fade: Fade, most: Int) {
+  require most >= 0, every charged in daily { charged <= most }
+
+  claim faded_sum(daily, fade) <= most * 10_000 / fade.units
+
+  if not daily.is_empty() { faded_sum_is_bounded(daily[..daily.size - 1], fade, most) }
+}
