@@ -61,13 +61,21 @@ fn show_rankings(_: SignedIn<Text>, request: Request) -> RankingsView {
   })
 }
 
-data GroupView is Json { date: Date, standing: Flat<Standing> }
+data GroupView { date: Date, standing: Flat<Standing>, days_to_recover: Int, recovers_on: Date? }
+GroupView is Json { writes_null = true }
 
 fn show_group(caller: SignedIn<Text>, request: Request, group: Name) -> GroupView {
   (grid, today) = (settings.Given<Policy>.get(), time.date(Clock.now()))
   database.read(request, state => {
     access.check_leader(state, caller, group)
     account = account_of(state, group, today, grid)
-    GroupView { date: today, standing: Flat(standing(account, grid)) }
+    days = throttle.days_to_recover(account, grid)
+    recovery = today.plus_days(days) else panic("any usage fades within 2,000 years")
+    GroupView {
+      date: today,
+      standing: Flat(standing(account, grid)),
+      days_to_recover: days,
+      recovers_on: if days == 0 { none } else { recovery },
+    }
   })
 }

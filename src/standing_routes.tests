@@ -84,3 +84,22 @@ test "a group is throttled only for using more than its share" {
     expect rankings.json_at("groups.1.throttle") == "22.27"
   })
 }
+
+test "a group that stops recovers on the day it was told, whatever the others do" {
+  with_server(() => {
+    set_up_grid()
+    leader = new_key("groups/atlas")
+    _ = report(admin(), "cern", [SentJob { cores: 2000 }])
+    told = leader.get("/groups/atlas")
+    expect told.int_at("days_to_recover") == 7 and told.text_at("recovers_on") == "2027-03-08"
+
+    _ = report(admin(), "cern", [SentJob { id: "j2", group: "cms", cores: 9000 }])
+    move_clock(day * 6)
+    expect leader.get("/groups/atlas").json_at("throttle") == "36.13"
+
+    move_clock(day)
+    recovered = leader.get("/groups/atlas")
+    expect recovered.text_at("date") == "2027-03-08" and recovered.json_at("throttle") == "null"
+    expect recovered.int_at("days_to_recover") == 0 and recovered.json_at("recovers_on") == "null"
+  })
+}

@@ -1,5 +1,5 @@
 // Holding back a group whose faded usage is over its allowance.
-import ./fading { Fade, faded_sum }
+import ./fading { Fade, faded_sum, left_after }
 import ./policy { Policy }
 import ./ranking { Account }
 import ./units { Amount, Share }
@@ -18,6 +18,16 @@ pub fn cap(account: Account, policy: Policy) -> Share? {
   if account.usage <= allowance { return none }
   withheld = i128(account.share.units) * (account.usage - allowance) / account.usage
   Share.units(account.share.units - Int(withheld))
+}
+
+// How many midnights it would take for the throttle to lift, if the group stopped now.
+pub fn days_to_recover(account: Account, policy: Policy) -> Int {
+  claim left_after(account.usage, policy.fade, result) <= policy.allowance(account.share)
+  claim every days in 0..result {
+    left_after(account.usage, policy.fade, days) > policy.allowance(account.share)
+  }
+
+  fading.days_to_fade(account.usage, policy.allowance(account.share), policy.fade)
 }
 
 // `daily` is all of the group's charges, day by day.
