@@ -13,6 +13,8 @@ pub fn add_routes(edit router: http.Router<Text>) {
   router.with(http.Options { max_body: 1 << 20 }, group => {
     group.write("POST /sites/:site/jobs", report_jobs)
   })
+
+  router.write("DELETE /sites/:site/jobs/:id", withdraw_job)
 }
 
 const id_letters = ascii_set_where(c => {
@@ -86,4 +88,12 @@ fn error_for(refusal: Refusal) -> error.Error {
     :no_rating => error.new(422, "starts before the site's first rating", code)
     :too_much_usage => error.new(422, "makes a day's usage too large to count", code)
   }
+}
+
+fn withdraw_job(caller: SignedIn<Text>, request: Request, site: Name, id: Str) -> Response {
+  database.write(request, caller, (state, _) => {
+    access.check_site(state, caller, site)
+    if not reporting.withdraw(edit state, site, id) { fail error.not_found() }
+    http.empty(204)
+  })
 }

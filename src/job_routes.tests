@@ -74,3 +74,18 @@ test "when one job is sent three times at once, it's recorded once" {
     expect replies.sum(reply => reply.int_at("recorded")) == 1
   })
 }
+
+test "a site can withdraw a wrong report, and send the right one" {
+  with_server(() => {
+    set_up_grid()
+    cern = new_key("sites/cern")
+    wrong = SentJob { id: "j2", cores: 8000, started_at: "2027-02-28T23:30:00Z" }
+    _ = report(cern, "cern", [SentJob {}, wrong])
+
+    expect new_key("groups/atlas").delete("/sites/cern/jobs/j2").status() == 403
+    expect cern.delete("/sites/cern/jobs/j2").status() == 204
+    expect cern.delete("/sites/cern/jobs/j2").status() == 404
+    expect admin().get("/groups/atlas").text_at("faded_usage") == "36000.00"
+    expect report(cern, "cern", [SentJob { ..wrong, cores: 8 }]).int_at("recorded") == 1
+  })
+}

@@ -69,6 +69,25 @@ pub fn Ledger.book(edit self, site: Text, job: Job) {
   }
 }
 
+// Takes back the pieces of a job that was booked.
+pub fn Ledger.unbook(edit self, site: Text, job: Job) {
+  claim every g: Text, s: Text, d: Int {
+    @used(g, s, d) == (old self).used(g, s, d) - part_of(job, site, g, s, d)
+  }
+
+  for done, piece in job.pieces() {
+    invariant every g: Text, s: Text, d: Int {
+      @used(g, s, d)
+        == (old self).used(g, s, d)
+          - if d < job.first_day() + done { part_of(job, site, g, s, d) } else { 0 }
+    }
+
+    left = Size.of(@used(job.group, site, piece.day) - piece.core_seconds)
+      else panic("the job was booked")
+    @set_used(job.group, site, piece.day, left)
+  }
+}
+
 // What a job that ran at `ran_at` adds to this group's use of this site on this day.
 pub spec fn part_of(job: Job, ran_at: Text, group: Text, site: Text, day: Int) -> Int {
   if group == job.group and site == ran_at { job.billed_cores() * job.seconds_on(day) } else { 0 }

@@ -1,4 +1,4 @@
-// Accepting a site's report of a finished job.
+// Accepting a site's report of a finished job, and taking one back.
 import ./jobs { Job }
 import ./ledger { part_of }
 import ./state { State }
@@ -33,4 +33,21 @@ pub fn record(edit state: State, site: Text, id: Text, job: Job, now: Int) -> Ou
   state.ledger.book(site, job) catch _ { fail Refusal.too_much_usage }
   state.jobs.insert((site, id), job)
   :recorded
+}
+
+// Forgets a job that was reported by mistake. Returns false if there's no such job.
+pub fn withdraw(edit state: State, site: Text, id: Text) -> Bool {
+  claim result == ((old state).jobs.row((site, id)) is not none)
+  claim state.jobs.row((site, id)) is none
+  claim result or identical(state, old state)
+  claim if (old state).jobs.row((site, id)) is some(job) {
+    every g: Text, s: Text, d: Int {
+      state.ledger.used(g, s, d) == (old state).ledger.used(g, s, d) - part_of(job, site, g, s, d)
+    }
+  }
+
+  reported = state.jobs.get((site, id)) else return false
+  state.ledger.unbook(site, reported)
+  state.jobs.remove((site, id))
+  true
 }
