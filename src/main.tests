@@ -1,13 +1,14 @@
 // Runs generated histories on the real server and on a plain model, and compares what they show.
 // The model is written from README.md, keeps just the jobs and the ratings, and calls none of the
 // server's arithmetic.
+import random
 import time { Date }
 import server/scenarios { kill, move_clock, start }
 import ./scenes { admin, report, SentJob, set_rating, set_share, with_server }
 
 type Team = atlas | cms | lhcb
 type Lab = cern | ral
-type JobNumber = Int where 0 <= it <= 3
+type JobNumber = Int where 0 <= it <= 7
 type DaysAgo = Int where 0 <= it <= 45
 type Hour = Int where 0 <= it <= 23
 type RunTime = Int where 0 <= it <= 40 * 86_400
@@ -186,8 +187,7 @@ fn Model.check_charges(self) {
   }
 }
 
-test "the server agrees with a plain model" (steps: Steps) with scenarios {
-  set_time_limit(5m)
+fn compare_with_model(steps: [Step]) {
   with_server(() => {
     var model = Model {}
     for team in Team.all {
@@ -206,4 +206,37 @@ test "the server agrees with a plain model" (steps: Steps) with scenarios {
 
     model.check_charges()
   })
+}
+
+test "the server agrees with a plain model" (steps: Steps) with scenarios {
+  set_time_limit(5m)
+  compare_with_model(steps)
+}
+
+// Generated histories are short, and their jobs seldom overlap. This one is long and crowded.
+test "the server agrees with a plain model on a busy grid" with scenarios {
+  set_time_limit(5m)
+  var rng = random.new(2027), steps = List<Step>()
+  for _ in 0..60 {
+    (lab, number, ago) = (Lab.all[rng.below(2)], rng.below(8), rng.below(10))
+    work = Work {
+      team: Team.all[rng.below(3)],
+      cores: 1 + rng.below(12),
+      memory: rng.below(9000),
+      ended: ago,
+      hour: rng.below(24),
+      seconds: rng.below(20 * day_length),
+    }
+
+    steps.push(match rng.below(12) {
+      0 => :withdraw(lab, number)
+      1 | 2 => :rate(lab, ago, 1 + rng.below(2000))
+      3 => :unrate(lab, ago)
+      4 => :pass(rng.below(4))
+      5 => :crash
+      else => :run(lab, number, work)
+    })
+  }
+
+  compare_with_model(steps)
 }
