@@ -1,6 +1,6 @@
 import tasks
-import server/scenarios { kill, start }
-import ./scenes { admin, new_key, report, SentJob, set_up_grid, with_server }
+import server/scenarios { Reply, kill, start }
+import ./scenes { admin, new_key, report, SentJob, set_rating, set_up_grid, with_server }
 
 with scenarios
 
@@ -87,5 +87,36 @@ test "a site can withdraw a wrong report, and send the right one" {
     expect cern.delete("/sites/cern/jobs/j2").status() == 404
     expect admin().get("/groups/atlas").text_at("faded_usage") == "36000.00"
     expect report(cern, "cern", [SentJob { ..wrong, cores: 8 }]).int_at("recorded") == 1
+  })
+}
+
+// Each report has two jobs, and a site can't tell whether one that got no reply was saved.
+fn send_batch(number: Int) -> Reply {
+  report(admin(), "cern", [SentJob { id: "a{number}" }, SentJob { id: "b{number}" }])
+}
+
+test "whatever fails, an accepted report is kept whole, and a retry isn't charged twice" {
+  set_time_limit(5m)
+  with_server(() => {
+    set_up_grid()
+    replies = simulate(() => tasks.map_index(2, number => send_batch(number)))
+    for number, reply in replies {
+      repeated = send_batch(number).int_at("repeated")
+      expect repeated == 2 or (repeated == 0 and reply.end is not :status(200))
+    }
+
+    expect admin().get("/groups/atlas").text_at("faded_usage") == "144000.00"
+  })
+}
+
+test "a report that races with a correction ends up at the corrected rating" {
+  with_server(() => {
+    set_up_grid()
+    statuses = simulate(only: [], () => tasks.map_index(2, i => {
+      if i == 0 { send_batch(0).status() } else { set_rating("cern", "2027-01-01", "5").status() }
+    }))
+
+    expect statuses == [200, 200]
+    expect admin().get("/groups/atlas").text_at("faded_usage") == "36000.00"
   })
 }

@@ -1,0 +1,52 @@
+// These find every route by themselves, including any that's added later.
+import server/access_test { Customer }
+import server/request_search
+import server/scenarios
+import ./scenes { admin, client_for, new_key, report, SentJob, set_rating, set_share, with_server }
+
+// A customer is a site and a group, both with its name.
+fn set_up_customer(name: Str) -> Customer {
+  expect set_share(name, "10").status() == 200
+  for from in ["2027-01-01", "2027-02-01", "2027-02-15"] { _ = set_rating(name, from, "10") }
+  expect admin().delete("/sites/{name}/ratings/2027-02-15").status() == 204
+
+  (site, leader) = (new_key("sites/{name}"), new_key("groups/{name}"))
+  expect report(site, name, [SentJob { id: "{name}-job", group: name }]).status() == 200
+  expect leader.get("/groups/{name}/charges/2027-03").status() == 200
+
+  issued = admin().post("/sites/{name}/keys", "")
+  spare = client_for("{name}-spare", issued)
+  expect report(spare, name, [SentJob { id: "{name}-other-job", group: name }]).status() == 200
+  expect spare.get("/sites/{name}/jobs/{name}-other-job").status() == 200
+
+  Customer {
+    people: [site, leader, new_key("schedulers/{name}")],
+    staff: [admin()],
+    staff_only: [
+      "/keys/*",
+      "PUT /groups/:group",
+      "/groups/:group/keys",
+      "/sites/:site/keys",
+      "/sites/:site/ratings/*",
+      "/schedulers/*",
+    ],
+    refused: [(leader, "/sites/:site/jobs/*"), (site, "/groups/*")],
+    leavers: [(spare, admin().new_request("DELETE", "/keys/{issued.text_at("id")}", ""))],
+  }
+}
+
+test "each route keeps sites and groups apart" with scenarios {
+  set_time_limit(5m)
+
+  // Every key may read the rankings and the ratings, and any site may run any group's jobs.
+  access_test.run(with_server, set_up_customer, [
+    :shared_reply("GET /rankings"),
+    :shared_reply("GET /sites"),
+    :shared("GET /sites/:site"),
+    :shared_input("POST /sites/:site/jobs", "group"),
+  ])
+}
+
+test "no sequence of requests breaks a rule or panics" (seed: request_search.Seed) with scenarios {
+  request_search.run(with_server, seed, set_up_customer)
+}
