@@ -1,5 +1,8 @@
+import tasks
 import server/scenarios { anonymous, kill, start }
-import ./scenes { admin, client_for, new_key, set_rating, set_share, with_server }
+import ./scenes {
+  admin, client_for, new_key, report, SentJob, set_rating, set_share, set_up_grid, with_server,
+}
 
 with scenarios
 
@@ -39,5 +42,22 @@ test "no key can set a share or a rating, or issue a key" {
       expect client.put("/sites/cern/ratings/2027-01-01", `{"speed":1}`).status() == 403
       expect client.post("/{holder}/keys", "").status() == 403
     }
+  })
+}
+
+test "a report that races with its key's revocation is either saved or refused" {
+  with_server(() => {
+    set_up_grid()
+    issued = admin().post("/sites/cern/keys", "")
+    statuses = simulate(only: [], () => tasks.map_index(2, i => {
+      if i == 0 {
+        return admin().delete("/keys/{issued.text_at("id")}").status()
+      }
+
+      report(client_for("cern", issued), "cern", [SentJob {}]).status()
+    }))
+
+    saved = admin().get("/sites/cern/jobs/j1").status() == 200
+    expect statuses == [204, if saved { 200 } else { 401 }]
   })
 }
