@@ -1,0 +1,75 @@
+#!/usr/bin/env python3
+"""Runs the built server at its limits, and kills it to see that everything was on the disk."""
+import http.client
+import json
+import os
+import subprocess
+from datetime import datetime, timedelta, timezone
+from decimal import Decimal
+
+TOKEN = "a-long-token-for-the-admin"
+GROUPS = SITES = 1000
+CORES, SECONDS, SPEED = 1_000_000, 366 * 86_400, 10_000
+
+
+def start():
+    settings = {"ADMIN_TOKENS": f"root:{TOKEN}", "CAPACITY": "1", "DAILY_FADE": "0.01"}
+    server = subprocess.Popen(
+        [os.environ["PROGRAM"]], env=os.environ | settings, stdout=subprocess.PIPE
+    )
+    assert server.stdout.readline(), "the server didn't start"
+    return server
+
+
+def call(method, path, body=None):
+    connection = http.client.HTTPConnection("127.0.0.1", int(os.environ["PORT"]), timeout=60)
+    headers = {"authorization": f"Bearer {TOKEN}", "content-type": "application/json"}
+    connection.request(method, path, body and json.dumps(body), headers)
+    response = connection.getresponse()
+    text = response.read()
+    connection.close()
+    assert response.status == 200, (method, path, response.status, text)
+    return json.loads(text)
+
+
+def largest_job(group, started_at):
+    return {
+        "id": str(group).zfill(200),
+        "group": f"g{group}",
+        "cores": CORES,
+        "memory_mb": 2_000_000_000,
+        "started_at": started_at.isoformat(),
+        "seconds": SECONDS,
+    }
+
+
+started_at = datetime.now(timezone.utc) - timedelta(days=367)
+report = {"jobs": [largest_job(group, started_at) for group in range(GROUPS)]}
+
+server = start()
+try:
+    for group in range(GROUPS):
+        call("PUT", f"/groups/g{group}", {"share": 0.1})
+    for site in range(SITES):
+        call("PUT", f"/sites/s{site}/ratings/1970-01-01", {"speed": SPEED})
+    assert call("POST", "/sites/s0/jobs", report) == {"recorded": GROUPS, "repeated": 0}
+
+    server.kill()
+    server.wait()
+    server = start()
+    assert call("POST", "/sites/s0/jobs", report) == {"recorded": 0, "repeated": GROUPS}
+
+    job = call("GET", "/sites/s0/jobs/" + report["jobs"][0]["id"])
+    pieces = sum(Decimal(piece["charge"]) for piece in job["charges"])
+    assert pieces == Decimal(job["total"]) == CORES * SECONDS * SPEED
+
+    ranks = [group["rank"] for group in call("GET", "/rankings")["groups"]]
+    assert ranks == [1] * GROUPS
+
+    # Even this much usage fades at the slowest rate, though it takes centuries.
+    assert 200_000 < call("GET", "/groups/g0")["days_to_recover"] < 400_000
+
+    server.terminate()
+    assert server.wait(30) == 0, "the server didn't stop cleanly"
+finally:
+    server.kill()
