@@ -23,3 +23,23 @@ SPEC.md is a brief, so these were decided here. README.md has the formulas.
 7. The promised shares never add up to more than the whole grid.
 
 ## Other rules
+
+- A name is 1 to 64 of a-z, 0-9, `-` and `_`. A job's id is 1 to 200 letters, digits and `-_.:#@`,
+  doesn't begin with a dot, and is its site's own.
+- A share is 0 to 100 and a speed is 0.01 to 10,000, each with at most two decimal places.
+- There are at most 1,000 groups and 1,000 sites, and neither is ever removed. To retire a group,
+  give it a share of 0: it then ranks last, and any usage throttles it to 0.
+- A job has at most 1,000,000 cores, 2,000,000,000 MB and 366 days, and starts in 1970 or later.
+  `memory_mb` is for the whole job. A fraction of a second in `started_at` is dropped.
+- A report gets 409 `id_reused` if a job's id was used for a different job. It gets 422 for an
+  `unknown_group`, for a job that ends after the server's clock (`not_finished`), for one that starts
+  before the site's first rating (`no_rating`), and if one group's day at the site would pass 2^56
+  core-seconds (`too_much_usage`).
+- A withdrawn job's id is free again, so a report that's resent afterward is charged again.
+- A job that's reported late has already faded from the days that it ran. One that's still running
+  isn't known yet, so a recovery date leaves it out.
+- A rating may be dated in the future. A site's first rating can't be removed until there's an
+  earlier one.
+- A new share, `CAPACITY` or `DAILY_FADE` applies at once, and a new fade applies to all of history.
+- If the clock is set back, usage on days that are then ahead isn't counted until they come again.
+- Every key can see every group's faded usage, in the rankings.
