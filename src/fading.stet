@@ -28,11 +28,7 @@ pub fn faded(daily: [Amount], fade: Fade) -> Amount {
   claim result == faded_sum(daily, fade)
 
   var usage: Amount = 0
-  for done, charged in daily {
-    invariant usage == faded_sum(daily[..done], fade)
-
-    usage = overnight(usage, fade) + charged
-  }
+  for charged in daily { usage = overnight(usage, fade) + charged }
 
   usage
 }

@@ -56,6 +56,8 @@ pub fn Job.pieces(self) -> List<Piece> {
   while from < @end() {
     invariant day == @first_day() + pieces.size
     invariant from == if pieces.is_empty() { @start } else { min(day * seconds_per_day, @end()) }
+
+    // The pieces so far cover just the time up to `from`, which ends as the job's end.
     invariant pieces.sum(piece => piece.core_seconds) == cores * (from - @start)
 
     until = min((day + 1) * seconds_per_day, @end())

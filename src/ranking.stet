@@ -79,6 +79,8 @@ pub fn rank(accounts: [Account], policy: Policy) -> List<Place> {
   } by {
     if accounts[i].share == accounts[j].share and accounts[i].usage < accounts[j].usage {
       less_usage_never_lowers_priority(accounts[i], accounts[j], policy)
+
+      // So its score wins, by priority or else by usage.
       better_score_ranks_higher(scores, i, scores[j])
     }
   }
