@@ -7,6 +7,9 @@ SPEC.md is a brief, so these were decided here. README.md has the formulas.
 - **What is a share a percentage of?** Of a capacity that the operator sets, and not of what the
   others happened to use. So a group's throttle and recovery date depend on nobody else's work, and
   a group that's alone on an idle grid can be throttled. A scheduler with idle cores may ignore that.
+- **May a throttled group rank above one that isn't?** Priorities have six digits, and less usage
+  settles a tie. So a small group that's under 0.001% over its allowance can rank just above a large
+  one that's at its own. That was left as it is. A group with no share ranks last even if it's idle.
 - **How does memory count?** A job is billed for its cores, or for one core per 2,000 MB begun,
   whichever is more. So one core with 2,001 MB is billed as two.
 - **Which rating does a long job get?** Each day's piece gets that day's rating. Days are in UTC.

@@ -28,5 +28,9 @@ pub fn Policy.daily_share(self, share: Share) -> Amount {
 
 // The faded usage that a group would settle at if it used exactly its share every day.
 pub fn Policy.allowance(self, share: Share) -> Amount {
+  // The share of a day of the whole grid, over the daily fade, in hundredths and rounded down.
+  claim result == @capacity * 86_400 * 100 * share.units / @fade.units
+  claim (result == 0) == (share == 0)
+
   @daily_share(share) * whole / i128(@fade.units)
 }

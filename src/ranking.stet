@@ -6,10 +6,15 @@ const top_priority = 1_000_000
 
 pub type Priority = Int where 0 <= it <= top_priority
 
+spec fn exact_priority(usage: Int, allowance: Int) -> Int {
+  if allowance <= 0 or usage < 0 { 0 } else { (1_000_000 * allowance).ceil_div(allowance + usage) }
+}
+
 // Falls from the top with no usage, through half of it at the allowance, toward 0. It's
 // rounded up, so that only a group with no share gets 0.
 fn priority(usage: Amount, allowance: Amount) -> Priority {
   claim (result == 0) == (allowance == 0)
+  claim result == exact_priority(usage, allowance)
 
   if allowance == 0 { return 0 }
   top_priority - Int(top_priority * usage / (allowance + usage))
@@ -18,13 +23,46 @@ fn priority(usage: Amount, allowance: Amount) -> Priority {
 pub data Account { group: Text, share: Share, usage: Amount }
 
 pub fn Account.priority(self, policy: Policy) -> Priority {
+  claim result == @promised_priority(policy)
+
   priority(@usage, policy.allowance(@share))
 }
 
-pub proof fn less_usage_never_lowers_priority(a: Account, b: Account, policy: Policy) {
-  require a.share == b.share and a.usage <= b.usage
+// The priority that README.md's formula gives.
+pub spec fn Account.promised_priority(self, policy: Policy) -> Int {
+  opaque
+  exact_priority(@usage, policy.allowance(@share))
+}
 
-  claim a.priority(policy) >= b.priority(policy)
+// The order that README.md gives: by priority, and then by less usage.
+pub spec fn Account.goes_before(self, other: Account, policy: Policy) -> Bool {
+  (mine, theirs) = (@promised_priority(policy), other.promised_priority(policy))
+  mine > theirs or (mine == theirs and @usage < other.usage)
+}
+
+pub proof fn less_usage_never_lowers_priority(a: Account, b: Account, policy: Policy) {
+  require a.share >= b.share and a.usage <= b.usage
+
+  claim a.promised_priority(policy) >= b.promised_priority(policy)
+
+  spec (larger, smaller) = (policy.allowance(a.share), policy.allowance(b.share))
+  prove larger >= smaller
+  priority_is_monotonic(a.usage, larger, b.usage, smaller)
+}
+
+proof fn priority_is_monotonic(less: Int, larger: Int, more: Int, smaller: Int) {
+  require 0 <= less <= more, 0 <= smaller <= larger
+
+  claim exact_priority(less, larger) >= exact_priority(more, smaller)
+
+  if smaller > 0 {
+    spec better = exact_priority(less, larger)
+    prove better * (larger + less) >= 1_000_000 * larger
+    prove 0 <= better <= 1_000_000
+    prove better * more >= better * less
+    prove (1_000_000 - better) * larger >= (1_000_000 - better) * smaller
+    prove better * (smaller + more) >= 1_000_000 * smaller
+  }
 }
 
 // Priorities are rounded, so usage settles a tie between them.
@@ -38,24 +76,20 @@ fn rank_among(scores: [Score], score: Score) -> Int {
   1 + scores.count(other => other.beats(score))
 }
 
-// Whatever beats the better of two scores beats the worse too, and so does the better one itself.
-proof fn better_score_ranks_higher(scores: [Score], at: Int, worse: Score) {
-  require 0 <= at < scores.size and scores[at].beats(worse)
-
-  claim rank_among(scores, scores[at]) < rank_among(scores, worse)
-
-  prove scores.without(at).count(other => other.beats(scores[at]))
-    <= scores.without(at).count(other => other.beats(worse))
-}
-
 // Rank 1 is the best. Groups that tie share a rank.
 pub data Place { account: Account, rank: Int }
+
+pub spec fn Account.rank_in(self, accounts: [Account], policy: Policy) -> Int {
+  1 + accounts.count(other => other.goes_before(self, policy))
+}
 
 // Returns a place for each account, best first. Those that tie keep their order.
 pub fn rank(accounts: [Account], policy: Policy) -> List<Place> {
   claim result.size == accounts.size
   claim every account in accounts { result.any(place => place.account == account) }
+  claim every place in result { accounts.has(place.account) }
   claim every i in 1..result.size { result[i - 1].rank <= result[i].rank }
+  claim every place in result { place.rank == place.account.rank_in(accounts, policy) }
   claim every a in result {
     every b in result {
       if a.account.share == b.account.share and a.account.usage < b.account.usage {
@@ -70,6 +104,7 @@ pub fn rank(accounts: [Account], policy: Policy) -> List<Place> {
     Place { account: accounts[at], rank: rank_among(scores, scores[at]) }
   })
 
+  prove every i in 0..places.size { places[i].rank == accounts[i].rank_in(accounts, policy) }
   prove every i in 0..places.size {
     every j in 0..places.size {
       if accounts[i].share == accounts[j].share and accounts[i].usage < accounts[j].usage {
@@ -77,14 +112,48 @@ pub fn rank(accounts: [Account], policy: Policy) -> List<Place> {
       }
     }
   } by {
-    if accounts[i].share == accounts[j].share and accounts[i].usage < accounts[j].usage {
-      less_usage_never_lowers_priority(accounts[i], accounts[j], policy)
-
-      // So its score wins, by priority or else by usage.
-      better_score_ranks_higher(scores, i, scores[j])
-    }
+    ranks_are_fair(accounts, i, j, policy)
   }
 
   places.sort_by(place => place.rank)
   places
+}
+
+// What no group should ever have to complain of, whatever the formula for priorities is.
+pub proof fn ranks_are_fair(accounts: [Account], i: Int, j: Int, policy: Policy) {
+  require 0 <= i < accounts.size, 0 <= j < accounts.size
+
+  spec (a, b) = (accounts[i], accounts[j])
+  spec (a_rank, b_rank) = (a.rank_in(accounts, policy), b.rank_in(accounts, policy))
+
+  claim if a.share == b.share and a.usage == b.usage { a_rank == b_rank }
+  claim if a.share >= b.share and a.usage < b.usage { a_rank < b_rank }
+  claim if a.share >= b.share and a.usage == b.usage { a_rank <= b_rank }
+  claim if a.share > 0 and b.share == 0 { a_rank < b_rank }
+
+  // Shares count. Priorities have six digits, so they may not show an excess of under 0.001%.
+  claim if a.share > 0
+      and a.usage <= policy.allowance(a.share)
+      and b.usage * 100_000 >= policy.allowance(b.share) * 100_001 {
+    a_rank < b_rank
+  }
+
+  if a.share >= b.share and a.usage <= b.usage { less_usage_never_lowers_priority(a, b, policy) }
+  ranks_follow_the_order(accounts, i, j, policy)
+}
+
+// Whatever goes before the better of two goes before the worse too, and so does the better itself.
+proof fn ranks_follow_the_order(accounts: [Account], i: Int, j: Int, policy: Policy) {
+  require 0 <= i < accounts.size, 0 <= j < accounts.size
+
+  spec (a, b) = (accounts[i], accounts[j])
+  claim if a.goes_before(b, policy) { a.rank_in(accounts, policy) < b.rank_in(accounts, policy) }
+  claim if not b.goes_before(a, policy) {
+    a.rank_in(accounts, policy) <= b.rank_in(accounts, policy)
+  }
+
+  prove if not b.goes_before(a, policy) {
+    accounts.without(i).count(other => other.goes_before(a, policy))
+      <= accounts.without(i).count(other => other.goes_before(b, policy))
+  }
 }

@@ -26,3 +26,14 @@ test "groups that tie share a rank" {
 test "a group with no share comes after one that has a share, however much that has used" {
   expect order([("none", 0, 0), ("greedy", 0.01, 1_000_000_000_000_000)]) == "1:greedy 2:none"
 }
+
+test "groups with the same share and usage tie, wherever they are in the list" {
+  expect order([("a", 10, 5), ("b", 20, 1), ("c", 10, 5)]) == "1:b 2:a 2:c"
+}
+
+test "a group that's 0.001% over its allowance comes after a larger one that's within its own" {
+  expect order([("over", 10, 8_640_087), ("within", 50, 43_200_000)]) == "1:within 2:over"
+
+  // A smaller excess can round to the same priority, and then less usage wins. See NOTES.md.
+  expect order([("over", 10, 8_640_001), ("within", 50, 43_200_000)]) == "1:over 2:within"
+}

@@ -14,6 +14,13 @@ pub fn cap(account: Account, policy: Policy) -> Share? {
     percent <= account.share and (percent > 0 or account.share == 0)
   }
 
+  // It's share * allowance / usage, rounded up.
+  claim if result is some(percent) {
+    (percent.units - 1) * account.usage
+      < account.share.units * policy.allowance(account.share)
+      <= percent.units * account.usage
+  }
+
   allowance = policy.allowance(account.share)
   if account.usage <= allowance { return none }
   withheld = i128(account.share.units) * (account.usage - allowance) / account.usage
