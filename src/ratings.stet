@@ -19,6 +19,10 @@ pub spec fn Ratings.governs(self, from: Day, day: Day) -> Bool {
   from <= day and every other in @entries { not (from < other.from <= day) }
 }
 
+pub spec fn Ratings.has_one_from(self, from: Day) -> Bool {
+  any rating in @entries { rating.from == from }
+}
+
 // Returns none for a day before the first rating.
 pub fn Ratings.speed_on(self, day: Day) -> Speed? {
   claim (result is none) == (day < @first_day())
@@ -40,6 +44,8 @@ pub fn Ratings.set(edit self, rating: Rating) {
     }
   }
 
+  claim @first_day() == min((old self).first_day(), rating.from)
+
   at = @entries.partition_point(other => other.from < rating.from)
   if at < @entries.size and @entries[at].from == rating.from {
     @entries[at] = rating
@@ -55,8 +61,64 @@ pub type RemoveError = no_such_rating | first_rating
 pub fn Ratings.remove(edit self, from: Day) {
   claim @first_day() == (old self).first_day()
   claim if fails { identical(self, old self) }
+  claim (fails :no_such_rating) == not (old self).has_one_from(from)
+  claim (fails :first_rating) == (from == (old self).first_day())
+
+  // The days that it covered get the speed of the day before it, and the others keep theirs.
+  claim if succeeds {
+    every day: Day {
+      @speed_on(day)
+        == (old self).speed_on(if (old self).governs(from, day) { from - 1 } else { day })
+    }
+  }
 
   at = @entries.find_where(rating => rating.from == from) else fail RemoveError.no_such_rating
   if at == 0 { fail RemoveError.first_rating }
   _ = @entries.remove(at)
+  prove every day: Day {
+    @speed_on(day)
+      == (old self).speed_on(if (old self).governs(from, day) { from - 1 } else { day })
+  } by {
+    removal_reprices(old self, self, at, day)
+  }
+}
+
+proof fn removal_reprices(before: Ratings, after: Ratings, at: Int, day: Day) {
+  require 0 < at < before.entries.size, after.entries == before.entries.without(at)
+
+  spec from = before.entries[at].from
+  claim after.speed_on(day)
+    == before.speed_on(if before.governs(from, day) { from - 1 } else { day })
+
+  if day >= before.first_day() {
+    spec i = before.position_on(day)
+    speed_at(before, i, day)
+    if i == at {
+      prove before.governs(from, day)
+      speed_at(before, at - 1, from - 1)
+      speed_at(after, at - 1, day)
+    } else {
+      prove not before.governs(from, day)
+      speed_at(after, if i < at { i } else { i - 1 }, day)
+    }
+  }
+}
+
+spec fn Ratings.is_in_force(self, at: Int, day: Day) -> Bool {
+  0 <= at < @entries.size
+    and @entries[at].from <= day
+    and (at == @entries.size - 1 or day < @entries[at + 1].from)
+}
+
+spec fn Ratings.position_on(self, day: Day) -> Int {
+  claim day < @first_day() or @is_in_force(result, day)
+
+  (@entries.find_where(rating => rating.from > day) else @entries.size) - 1
+}
+
+proof fn speed_at(ratings: Ratings, at: Int, day: Day) {
+  require ratings.is_in_force(at, day)
+
+  claim ratings.governs(ratings.entries[at].from, day)
+  claim ratings.speed_on(day) == ratings.entries[at].speed
 }

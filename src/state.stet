@@ -60,6 +60,9 @@ pub fn State.rate_site(edit self, site: Text, rating: Rating) -> Ratings {
     other == site or @charged(group, other, day) == (old self).charged(group, other, day)
   }
 
+  claim identical(@sites.row(site), some(result))
+  claim if (old self).sites.row(site) is none { result.entries == [rating] }
+
   // At the site itself, the days that this rating covers are charged at its speed, and no others.
   claim if (old self).sites.row(site) is some(was) {
     every group: Text, day: Day {
@@ -82,6 +85,24 @@ pub fn State.remove_rating(edit self, site: Text, from: Day) {
   claim @only_rerates(old self, site)
   claim every group: Text, other: Text, day: Day {
     other == site or @charged(group, other, day) == (old self).charged(group, other, day)
+  }
+
+  claim if fails { identical(self, old self) }
+  claim succeeds
+    == ((old self).sites.row(site) is some(was)
+      and was.has_one_from(from)
+      and from > was.first_day())
+
+  // At the site itself, the days that it covered fall back to the rating before it, and no others.
+  claim if succeeds and (old self).sites.row(site) is some(was) {
+    every group: Text, day: Day {
+      @charged(group, site, day)
+        == if was.governs(from, day) {
+          @ledger.used(group, site, day) * (was.speed_on(from - 1)?.units else 0)
+        } else {
+          (old self).charged(group, site, day)
+        }
+    }
   }
 
   var ratings = @sites.get(site) else fail RemoveError.no_such_rating
