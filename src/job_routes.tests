@@ -36,6 +36,16 @@ test "one bad job refuses the whole report, and the reply says which" {
   })
 }
 
+test "a job may start as the first rating does, and end as the report is sent" {
+  with_server(() => {
+    set_up_grid()
+    started_at = "2027-01-01T00:00:00Z"
+    seconds = 59 * 86_400 + 9 * 3600
+    expect report(admin(), "cern", [SentJob { started_at, seconds: seconds + 60 }]).status() == 422
+    expect report(admin(), "cern", [SentJob { started_at, seconds }]).int_at("recorded") == 1
+  })
+}
+
 test "a job that's out of range is refused" {
   with_server(() => {
     set_up_grid()

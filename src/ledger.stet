@@ -49,8 +49,16 @@ fn Ledger.set_used(edit self, group: Text, site: Text, day: Day, core_seconds: S
 // One group's use of one site on one day would be too large to count.
 pub data Overflow {}
 
+// Whether each of the job's days could still be counted with the job added.
+pub spec fn Ledger.has_room_for(self, site: Text, job: Job) -> Bool {
+  every day: Int {
+    @used(job.group, site, day) + part_of(job, site, job.group, site, day) <= 1 << 56
+  }
+}
+
 // Adds each of the job's pieces to its day.
 pub fn Ledger.book(edit self, site: Text, job: Job) {
+  claim succeeds == (old self).has_room_for(site, job)
   claim if succeeds {
     every g: Text, s: Text, d: Int {
       @used(g, s, d) == (old self).used(g, s, d) + part_of(job, site, g, s, d)

@@ -6,9 +6,29 @@ import ./state { State }
 pub type Outcome = recorded | repeated
 pub type Refusal = id_reused | unknown_group | not_finished | no_rating | too_much_usage
 
+// Why NOTES.md says that this report has to be refused, or none if it has to be accepted.
+pub spec fn refusal_due(state: State, site: Text, id: Text, job: Job, now: Int) -> Refusal? {
+  if state.jobs.row((site, id)) is some(earlier) {
+    return if earlier == job { none } else { :id_reused }
+  }
+
+  if state.groups.row(job.group) is none { return :unknown_group }
+  if job.start + job.seconds > now { return :not_finished }
+  ratings = state.sites.row(site) else return :no_rating
+  if job.start < ratings.first_day() * 86_400 { return :no_rating }
+  if state.ledger.has_room_for(site, job) { none } else { :too_much_usage }
+}
+
 // Records a job and books it, unless the site has already reported the very same one. `now` is in
 // seconds since 1970. After a failure, the caller has to discard the State.
 pub fn record(edit state: State, site: Text, id: Text, job: Job, now: Int) -> Outcome {
+  claim if refusal_due(old state, site, id, job, now) is some(refusal) {
+    fails refusal
+  } else {
+    succeeds
+  }
+
+  claim changes_only_job(state, old state, site, id)
   claim if succeeds { state.jobs.row((site, id)) == job }
   claim if succeeds {
     (result is :repeated) == ((old state).jobs.row((site, id)) is not none)
@@ -38,6 +58,7 @@ pub fn record(edit state: State, site: Text, id: Text, job: Job, now: Int) -> Ou
 // Forgets a job that was reported by mistake. Returns false if there's no such job.
 pub fn withdraw(edit state: State, site: Text, id: Text) -> Bool {
   claim result == ((old state).jobs.row((site, id)) is not none)
+  claim changes_only_job(state, old state, site, id)
   claim state.jobs.row((site, id)) is none
   claim result or identical(state, old state)
   claim if (old state).jobs.row((site, id)) is some(job) {
@@ -50,4 +71,10 @@ pub fn withdraw(edit state: State, site: Text, id: Text) -> Bool {
   state.ledger.unbook(site, reported)
   state.jobs.remove((site, id))
   true
+}
+
+// Whether the two differ in nothing but this job and the ledger.
+spec fn changes_only_job(after: State, before: State, site: Text, id: Text) -> Bool {
+  identical(after, State { ..before, jobs: after.jobs, ledger: after.ledger })
+    and after.jobs.differs_only_at(before.jobs, (site, id))
 }
