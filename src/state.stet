@@ -4,7 +4,7 @@ import json { Json }
 import server/saved_state { Tx }
 import server/store
 import ./jobs { Job }
-import ./ledger { Ledger }
+import ./ledger { Ledger, part_of }
 import ./ratings { Rating, Ratings, RemoveError }
 import ./units { Day, Share, whole }
 
@@ -36,6 +36,20 @@ pub type State {
 pub State is store.Tables
 
 pub const database = saved_state.Database<State>.new()
+
+// The core-seconds that the stored jobs ran for this group at this site on this day.
+pub spec fn State.reported(self, group: Text, site: Text, day: Int) -> Int {
+  @jobs.entries().sum((((ran_at, _), job)) => part_of(job, ran_at, group, site, day))
+}
+
+// Each job is in the ledger once, under its own group, site and days, and nothing else is.
+pub spec fn State.ledger_matches_jobs(self) -> Bool {
+  every group: Text, site: Text, day: Int {
+    @ledger.used(group, site, day) == @reported(group, site, day)
+  }
+}
+
+pub proof fn new_state_is_valid() { claim State {}.ledger_matches_jobs() }
 
 // The ratings of a site that has usage.
 pub fn State.ratings_of(self, site: Str) -> Ratings {
@@ -163,5 +177,9 @@ pub State is saved_state.Stored {
       groups.size() <= 1000 and sites.size() <= 1000,
       message: "There are too many groups or sites.",
     )
+
+    if not tx.skips_proof {
+      proved require if before.ledger_matches_jobs() { after.ledger_matches_jobs() }
+    }
   }
 }
