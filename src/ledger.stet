@@ -90,11 +90,13 @@ pub fn Ledger.unbook(edit self, site: Text, job: Job) {
           - if d < job.first_day() + done { part_of(job, site, g, s, d) } else { 0 }
     }
 
-    left = Size.of(@used(job.group, site, piece.day) - piece.core_seconds)
-      else panic("the job was booked")
+    left = Size.of(@used(job.group, site, piece.day) - piece.core_seconds) else job_was_not_booked()
     @set_used(job.group, site, piece.day, left)
   }
 }
+
+// This has a name so that `reporting.withdraw` can claim not to reach it.
+fn job_was_not_booked() -> never { panic("the job was booked") }
 
 // What a job that ran at `ran_at` adds to this group's use of this site on this day.
 pub spec fn part_of(job: Job, ran_at: Text, group: Text, site: Text, day: Int) -> Int {

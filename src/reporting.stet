@@ -29,7 +29,7 @@ pub fn record(edit state: State, site: Text, id: Text, job: Job, now: Int) -> Ou
   }
 
   claim changes_only_job(state, old state, site, id)
-  claim if succeeds and (old state).ledger_matches_jobs() { state.ledger_matches_jobs() }
+  claim if succeeds and (old state).is_valid() { state.is_valid() }
   claim if succeeds { state.jobs.row((site, id)) == job }
   claim if succeeds {
     (result is :repeated) == ((old state).jobs.row((site, id)) is not none)
@@ -60,7 +60,8 @@ pub fn record(edit state: State, site: Text, id: Text, job: Job, now: Int) -> Ou
 pub fn withdraw(edit state: State, site: Text, id: Text) -> Bool {
   claim result == ((old state).jobs.row((site, id)) is not none)
   claim changes_only_job(state, old state, site, id)
-  claim if (old state).ledger_matches_jobs() { state.ledger_matches_jobs() }
+  claim if (old state).is_valid() { state.is_valid() }
+  claim before ledger.job_was_not_booked() { not (old state).is_valid() }
   claim state.jobs.row((site, id)) is none
   claim result or identical(state, old state)
   claim if (old state).jobs.row((site, id)) is some(job) {

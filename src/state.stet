@@ -49,7 +49,27 @@ pub spec fn State.ledger_matches_jobs(self) -> Bool {
   }
 }
 
-pub proof fn new_state_is_valid() { claim State {}.ledger_matches_jobs() }
+pub spec fn State.is_rated(self, site: Text, day: Int) -> Bool {
+  @sites.row(site) is some(ratings) and ratings.first_day() <= day
+}
+
+// Every job has its group, and all work is on days that have a rating.
+pub spec fn State.work_is_chargeable(self) -> Bool {
+  jobs_are = every key: (Text, Text) {
+    if @jobs.row(key) is some(job) {
+      @groups.row(job.group) is not none and @is_rated(key.0, job.first_day())
+    }
+  }
+
+  jobs_are and every group: Text, site: Text, day: Int {
+    @ledger.used(group, site, day) == 0 or @is_rated(site, day)
+  }
+}
+
+// A new server starts out valid, and the last lines of `rules` prove that every route keeps it so.
+pub spec fn State.is_valid(self) -> Bool { @ledger_matches_jobs() and @work_is_chargeable() }
+
+pub proof fn new_state_is_valid() { claim State {}.is_valid() }
 
 // The ratings of a site that has usage.
 pub fn State.ratings_of(self, site: Str) -> Ratings {
@@ -179,7 +199,7 @@ pub State is saved_state.Stored {
     )
 
     if not tx.skips_proof {
-      proved require if before.ledger_matches_jobs() { after.ledger_matches_jobs() }
+      proved require if before.is_valid() { after.is_valid() }
     }
   }
 }
