@@ -10,10 +10,14 @@ pub fn charge_for(ratings: Ratings, day: Day, core_seconds: Size) -> Charge {
   claim result.day == day and result.core_seconds == core_seconds
   claim ratings.speed_on(day) == result.speed
   claim result.amount == core_seconds * result.speed.units
+  claim before day_has_no_rating() { day < ratings.first_day() }
 
-  speed = ratings.speed_on(day) else panic("work is only booked on a day that has a rating")
+  speed = ratings.speed_on(day) else day_has_no_rating()
   Charge { day, core_seconds, speed, amount: i128(core_seconds) * i128(speed.units) }
 }
+
+// This has a name so that callers can claim not to reach it.
+fn day_has_no_rating() -> never { panic("work is only booked on a day that has a rating") }
 
 pub data Bill { days: List<Charge>, total: Amount }
 

@@ -13,6 +13,10 @@ pub data Page { core_seconds: [Size; days_per_page] = [0; days_per_page] }
 
 pub fn Page.total(self) -> Int { @core_seconds.sum() }
 
+pub fn first_day_of(page_number: Int) -> Int { page_number * days_per_page }
+
+pub spec fn page_with(day: Int) -> Int { day.floor_div(days_per_page) }
+
 // A page's key is its group, its site and its number.
 pub type Ledger { pub readonly pages: store.Table<(Text, Text, Int), Page> = store.Table() }
 pub Ledger is store.Tables { may edit }
@@ -22,16 +26,6 @@ pub fn Ledger.new() -> Ledger { Ledger {} }
 pub fn Ledger.used(self, group: Text, site: Text, day: Int) -> Size {
   page = @pages.get((group, site, day.floor_div(days_per_page))) else return 0
   page.core_seconds[day.floor_mod(days_per_page)]
-}
-
-// Calls `visit` with each day on which the group used the site, and its core-seconds.
-pub fn Ledger.each_day(self, group: Text, site: Text, visit: fn(Day, Size)) {
-  for row in @pages.all().under((group, site)) {
-    (_, _, number) = row.key()
-    for offset, core_seconds in row.value().core_seconds {
-      if core_seconds > 0 { visit(number * days_per_page + offset, core_seconds) }
-    }
-  }
 }
 
 fn Ledger.set_used(edit self, group: Text, site: Text, day: Day, core_seconds: Size) {
