@@ -83,7 +83,7 @@ pub spec fn State.charged(self, group: Text, site: Text, day: Day) -> Int {
 }
 
 // Whether the two differ in nothing but this site's ratings.
-spec fn State.only_rerates(self, before: State, site: Text) -> Bool {
+pub spec fn State.only_rerates(self, before: State, site: Text) -> Bool {
   identical(self, State { ..before, sites: @sites }) and @sites.differs_only_at(before.sites, site)
 }
 
@@ -200,6 +200,10 @@ pub State is saved_state.Stored {
 
     if not tx.skips_proof {
       proved require if before.is_valid() { after.is_valid() }
+
+      // A change to the ratings is to just one site's, and to nothing else.
+      proved require identical(sites, before.sites)
+        or any site: Text { after.only_rerates(before, site) }
     }
   }
 }

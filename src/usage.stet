@@ -1,4 +1,6 @@
 // A group's faded usage, over all of the sites.
+part promises
+
 import ./charges
 import ./fading { Fade, faded_sum, left_overnight }
 import ./ledger { first_day_of, Ledger, Page, page_with }

@@ -1,0 +1,141 @@
+// The rules in NOTES.md that compare two days or two states, stated of `usage_on`, which is the
+// faded usage that the routes show. Nothing here runs.
+part of usage
+
+import ./fading { left_after }
+import ./policy { Policy }
+import ./units { Share }
+
+// A group's total for any day moves by just as much as its charge at the corrected site does.
+pub proof fn a_correction_moves_only_its_sites_part(
+  before: State,
+  after: State,
+  site: Text,
+  group: Text,
+  day: Day,
+) {
+  require after.only_rerates(before, site)
+
+  claim day_total(after, group, day) - after.charged(group, site, day)
+    == day_total(before, group, day) - before.charged(group, site, day)
+
+  total_splits_at(before, site, group, day)
+  total_splits_at(after, site, group, day)
+  prove charged_elsewhere(after.sites.entries(), before.ledger, site, group, day)
+    == charged_elsewhere(before.sites.entries(), before.ledger, site, group, day)
+}
+
+spec fn charged_elsewhere(
+  sites: [(Text, Ratings)],
+  ledger: Ledger,
+  site: Text,
+  group: Text,
+  day: Day,
+) -> Int {
+  sites.sum(((name, ratings)) => if name == site {
+    0
+  } else {
+    price(ratings, day, ledger.used(group, name, day))
+  })
+}
+
+proof fn total_splits_at(state: State, site: Text, group: Text, day: Day) {
+  spec sites = state.sites.entries()
+  claim day_total(state, group, day)
+    == state.charged(group, site, day) + charged_elsewhere(sites, state.ledger, site, group, day)
+
+  if sites.find_where(((name, _)) => name == site) is some(at) {
+    sum_differs_at(
+      sites,
+      at,
+      ((name, _)) => state.charged(group, name, day),
+      ((name, ratings)) => if name == site {
+        0
+      } else {
+        price(ratings, day, state.ledger.used(group, name, day))
+      },
+    )
+  } else {
+    prove state.sites.row(site) is none
+  }
+}
+
+pub proof fn a_correction_spares_groups_that_ran_elsewhere(
+  before: State,
+  after: State,
+  site: Text,
+  group: Text,
+  today: Day,
+  fade: Fade,
+) {
+  require after.only_rerates(before, site)
+  require every day: Day { before.ledger.used(group, site, day) == 0 }
+  decreases today - earliest_day
+
+  claim usage_on(after, group, today, fade) == usage_on(before, group, today, fade)
+
+  a_correction_moves_only_its_sites_part(before, after, site, group, today)
+  if today > earliest_day {
+    a_correction_spares_groups_that_ran_elsewhere(before, after, site, group, today - 1, fade)
+  }
+}
+
+// `throttle.cap` claims to throttle a group only if it's over its allowance.
+pub proof fn keeping_to_a_share_stays_within_the_allowance(
+  state: State,
+  group: Text,
+  share: Share,
+  today: Day,
+  policy: Policy,
+) {
+  // A day of the whole grid is capacity * 86,400 units, and both sides are in hundredths.
+  require every day: Day {
+    day_total(state, group, day) * 10_000 <= policy.capacity * 86_400 * 100 * share.units
+  }
+
+  decreases today - earliest_day
+
+  claim usage_on(state, group, today, policy.fade) <= policy.allowance(share)
+
+  if today > earliest_day {
+    keeping_to_a_share_stays_within_the_allowance(state, group, share, today - 1, policy)
+  }
+}
+
+// `throttle.days_to_recover` forecasts by `left_after`. Other groups may do as they like meanwhile.
+pub proof fn a_group_that_stops_fades_as_forecast(
+  now: State,
+  later: State,
+  group: Text,
+  today: Day,
+  then: Day,
+  fade: Fade,
+) {
+  require today <= then
+  require every day: Day {
+    day_total(later, group, day) == if day <= today { day_total(now, group, day) } else { 0 }
+  }
+
+  decreases then - earliest_day
+
+  claim usage_on(later, group, then, fade)
+    == left_after(usage_on(now, group, today, fade), fade, then - today)
+
+  if then > today {
+    a_group_that_stops_fades_as_forecast(now, later, group, today, then - 1, fade)
+  } else {
+    same_totals_fade_alike(now, later, group, today, fade)
+  }
+}
+
+proof fn same_totals_fade_alike(a: State, b: State, group: Text, today: Day, fade: Fade) {
+  require every day: Day {
+    day > today or day_total(a, group, day) == day_total(b, group, day)
+  }
+
+  decreases today - earliest_day
+
+  claim usage_on(a, group, today, fade) == usage_on(b, group, today, fade)
+
+  if today > earliest_day { same_totals_fade_alike(a, b, group, today - 1, fade) }
+}
