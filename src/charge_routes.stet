@@ -7,7 +7,8 @@ import server/verbs { Verbs }
 import ./access
 import ./charges { Charge }
 import ./state { database }
-import ./units { Amount, amount_text, Name, Speed }
+import ./statements
+import ./units { amount_text, Name, Speed }
 
 pub fn add_routes(edit router: http.Router<Text>) {
   router.read("GET /sites/:site/jobs/:id", show_job)
@@ -41,8 +42,7 @@ data JobView is Json {
 fn show_job(caller: SignedIn<Text>, request: Request, site: Name, id: Str) -> JobView {
   database.read(request, state => {
     access.check_site(state, caller, site)
-    job = error.found(state.jobs.get((site, id)))
-    bill = charges.bill_for(job, state.ratings_of(site))
+    (job, bill) = error.found(statements.for_job(state, site, id))
     JobView {
       id,
       group: job.group,
@@ -69,17 +69,13 @@ fn show_month(
     access.check_leader(state, caller, group)
     if not state.groups.has(group) { fail error.not_found() }
 
-    var views = List<ChargeView>(), total: Amount = 0
-    for (site, ratings) in state.sites.all().to_list() {
-      for day in month.first_day().day_number()..=month.last_day().day_number() {
-        core_seconds = state.ledger.used(group, site, day)
-        if core_seconds == 0 { continue }
-        charge = charges.charge_for(ratings, day, core_seconds)
-        total += charge.amount
-        views.push(charge_view(site, charge))
-      }
+    (first, last) = (month.first_day().day_number(), month.last_day().day_number())
+    statement = statements.for_group(state, group, first, last)
+    MonthView {
+      group,
+      month,
+      charges: statement.lines.map(line => charge_view(line.site, line.charge)),
+      total: amount_text(statement.total),
     }
-
-    MonthView { group, month, charges: views, total: amount_text(total) }
   })
 }

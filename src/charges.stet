@@ -17,7 +17,7 @@ pub fn charge_for(ratings: Ratings, day: Day, core_seconds: Size) -> Charge {
 }
 
 // This has a name so that callers can claim not to reach it.
-fn day_has_no_rating() -> never { panic("work is only booked on a day that has a rating") }
+pub fn day_has_no_rating() -> never { panic("work is only booked on a day that has a rating") }
 
 pub data Bill { days: List<Charge>, total: Amount }
 
@@ -29,6 +29,13 @@ pub fn bill_for(job: Job, ratings: Ratings) -> Bill {
     ratings.speed_on(charge.day) == charge.speed
       and charge.amount == job.billed_cores() * job.seconds_on(charge.day) * charge.speed.units
   }
+
+  claim every i, charge in result.days {
+    charge.day == job.first_day() + i
+      and charge.core_seconds == job.billed_cores() * job.seconds_on(charge.day)
+  }
+
+  claim before day_has_no_rating() { job.first_day() < ratings.first_day() }
 
   var days = List<Charge>(), total: Amount = 0
   for piece in job.pieces() {

@@ -71,11 +71,6 @@ pub spec fn State.is_valid(self) -> Bool { @ledger_matches_jobs() and @work_is_c
 
 pub proof fn new_state_is_valid() { claim State {}.is_valid() }
 
-// The ratings of a site that has usage.
-pub fn State.ratings_of(self, site: Str) -> Ratings {
-  @sites.get(site) else panic("a site is never removed")
-}
-
 // What a group is charged for one day at one site, as an Amount.
 pub spec fn State.charged(self, group: Text, site: Text, day: Day) -> Int {
   speed = @sites.row(site)?.speed_on(day) else return 0
