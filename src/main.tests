@@ -1,9 +1,10 @@
 // Runs generated histories on the real server and on a plain model, and compares what they show.
-// The model is written from README.md, keeps just the jobs and the ratings, and calls none of the
+// The model is written from README.md, keeps just what the server was told, and calls none of the
 // server's arithmetic.
+import json { Json }
 import random
 import time { Date }
-import server/scenarios { kill, move_clock, start }
+import server/scenarios { kill, move_clock, Reply, start }
 import ./scenes { admin, report, SentJob, set_rating, set_share, with_server }
 
 type Team = atlas | cms | lhcb
@@ -15,6 +16,24 @@ type RunTime = Int where 0 <= it <= 40 * 86_400
 type CoreCount = Int where 1 <= it <= 200
 type Memory = Int where 0 <= it <= 9000
 type SpeedUnits = Int where 1 <= it <= 2000
+type Capacity = Int where 1 <= it <= 5000
+type FadeUnits = Int where 1 <= it <= 10_000
+
+// In hundredths of a percent. With only a few, two groups often have the same share, and three
+// sometimes ask for more than the grid.
+table Promise | units: Int {
+  nothing     | 0
+  least       | 1
+  small       | 550
+  third       | 3333
+  large       | 4000
+  most        | 6000
+}
+
+data Grid { capacity: Capacity, fade: FadeUnits }
+
+// What `with_server` starts with.
+const usual_grid = Grid { capacity: 100, fade: 1000 }
 
 data Work {
   team: Team,
@@ -30,6 +49,8 @@ type Step =
   | withdraw(Lab, JobNumber)
   | rate(Lab, DaysAgo, SpeedUnits)
   | unrate(Lab, DaysAgo)
+  | promise(Team, Promise)
+  | reconfigure(Grid)
   | pass(DaysAgo)
   | crash
 
@@ -39,15 +60,12 @@ const day_length = 86_400
 const first_day = 20_700
 const march_1 = 20_878
 
-// Two are equal, so that their ranks can be compared. In hundredths of a percent.
-fn share_of(team: Team) -> Int {
-  if team is :lhcb { 550 } else { 4000 }
-}
-
 data ModelJob { team: Team, cores: Int, memory: Int, start: Int, end: Int }
 
 type Model {
   today: Int = march_1,
+  grid: Grid = usual_grid,
+  shares: Map<Team, Int> = Map(),
   jobs: Map<(Lab, Int), ModelJob> = Map(),
   speeds: Map<(Lab, Int), Int> = Map(),
 }
@@ -66,19 +84,38 @@ fn Model.charge(self, lab: Lab, job: ModelJob, day: Int) -> Int {
   cores * seconds * @speed(lab, day)
 }
 
-fn Model.charged(self, team: Team, day: Int) -> Int {
+fn Model.charged_at(self, lab: Lab, team: Team, day: Int) -> Int {
   var total = 0
-  for (lab, _), job in @jobs {
-    if job.team == team { total += @charge(lab, job, day) }
+  for (ran_at, _), job in @jobs {
+    if ran_at == lab and job.team == team { total += @charge(lab, job, day) }
   }
 
   total
 }
 
+fn Model.charged(self, team: Team, day: Int) -> Int {
+  Lab.all.sum(lab => @charged_at(lab, team, day))
+}
+
 fn Model.usage(self, team: Team) -> Int {
   var usage = 0
-  for day in first_day..=@today { usage = usage * 9 / 10 + @charged(team, day) }
+  for day in first_day..=@today { usage = @overnight(usage) + @charged(team, day) }
   usage
+}
+
+fn Model.overnight(self, usage: Int) -> Int { usage - (usage * @grid.fade).ceil_div(10_000) }
+
+data Standing { team: Team, share: Int, usage: Int, allowance: Int, priority: Int }
+
+fn Model.standing(self, team: Team) -> Standing {
+  (share, usage) = (@shares[team], @usage(team))
+  allowance = share * @grid.capacity * day_length * 100 / @grid.fade
+  priority = if share == 0 { 0 } else { rounded_up(1_000_000, allowance, allowance + usage) }
+  Standing { team, share, usage, allowance, priority }
+}
+
+fn rounded_up(amount: Int, times: Int, over: Int) -> Int {
+  Int((i128(amount) * i128(times) + i128(over - 1)) / i128(over))
 }
 
 fn date(day: Int) -> Date { Date.from_day_number(day) }
@@ -101,6 +138,20 @@ fn Model.take_step(edit self, step: Step) {
       existed = @speeds.swap_remove((lab, @today - ago)) is not none
       reply = admin().delete("/sites/{lab}/ratings/{date(@today - ago)}")
       expect reply.status() == if existed { 204 } else { 404 }
+    }
+    :promise(team, promise) => {
+      var total = promise.units
+      for other, share in @shares {
+        if other != team { total += share }
+      }
+
+      status = set_share(team.name, decimal(promise.units)).status()
+      expect status == if total <= 10_000 { 200 } else { 409 }
+      if total <= 10_000 { @shares[team] = promise.units }
+    }
+    :reconfigure(grid) => {
+      @grid = grid
+      start(["CAPACITY={grid.capacity}", "DAILY_FADE={decimal(grid.fade)}"])
     }
     :pass(days) => {
       @today += days
@@ -145,32 +196,43 @@ fn Model.run(edit self, lab: Lab, number: Int, work: Work) {
 }
 
 fn Model.check_standings(self) {
+  standings = Team.all.map(team => @standing(team)).sorted_by(it => (-it.priority, it.usage))
   rankings = admin().get("/rankings")
-  var ranks = Map<Team, Int>()
-  for at in 0..3 {
-    team = Team.from_name(rankings.text_at("groups.{at}.group")) else panic("an unknown group")
-    ranks[team] = rankings.int_at("groups.{at}.rank")
+  expect rankings.int_at("groups.size") == 3 and rankings.text_at("date") == "{date(@today)}"
+  for at, standing in standings {
+    first_of_tie =
+      standings.find_where(it => (it.priority, it.usage) == (standing.priority, standing.usage))
+    expect rankings.int_at("groups.{at}.rank") - 1 == first_of_tie
+    check_standing(rankings, "groups.{at}.", standing)
 
-    // The scenes' grid has a capacity of 100, and fades by a tenth.
-    (usage, allowance) = (@usage(team), 100 * day_length * share_of(team) / 100 * 10)
-    throttle = if usage > allowance {
-      decimal((share_of(team) * allowance).ceil_div(usage))
-    } else {
-      "null"
+    var left = standing.usage, days = 0
+    while left > standing.allowance {
+      left = @overnight(left)
+      days += 1
     }
 
-    expect rankings.text_at("groups.{at}.faded_usage") == decimal(usage)
-    expect rankings.text_at("groups.{at}.allowance") == decimal(allowance)
-    expect rankings.int_at("groups.{at}.priority")
-      == (1_000_000 * allowance).ceil_div(allowance + usage)
-    expect rankings.json_at("groups.{at}.throttle") == throttle
-
-    var idle = copy self
-    while idle.usage(team) > allowance { idle.today += 1 }
-    expect admin().get("/groups/{team}").int_at("days_to_recover") == idle.today - @today
+    own = admin().get("/groups/{standing.team}")
+    check_standing(own, "", standing)
+    expect own.int_at("days_to_recover") == days
+    expect own.json_at("recovers_on")
+      == if days == 0 { "null" } else { "\"{date(@today + days)}\"" }
   }
 
-  expect (ranks[:atlas] - ranks[:cms]).sign() == (@usage(:atlas) - @usage(:cms)).sign()
+  // The spec's own rule, without the README's formulas.
+  for at, better in standings {
+    expect standings[at..].all(worse => worse.share != better.share or worse.usage >= better.usage)
+  }
+}
+
+fn check_standing(reply: Reply, path: Str, standing: Standing) {
+  Standing { team, share, usage, allowance, priority } = standing
+  throttle = if usage > allowance { decimal(rounded_up(share, allowance, usage)) } else { "null" }
+  expect reply.text_at("{path}group") == team.name
+  expect reply.json_at("{path}share") == decimal(share)
+  expect reply.text_at("{path}faded_usage") == decimal(usage)
+  expect reply.text_at("{path}allowance") == decimal(allowance)
+  expect reply.int_at("{path}priority") == priority
+  expect reply.json_at("{path}throttle") == throttle
 }
 
 fn Model.check_charges(self) {
@@ -181,17 +243,47 @@ fn Model.check_charges(self) {
   }
 
   for team in Team.all {
-    var total = 0
-    for day in march_1 - 28..march_1 { total += @charged(team, day) }
-    expect admin().get("/groups/{team}/charges/2027-02").text_at("total") == decimal(total)
+    @check_month(team, "2027-01", march_1 - 59, 31)
+    @check_month(team, "2027-02", march_1 - 28, 28)
+    @check_month(team, "2027-03", march_1, 31)
   }
 }
 
-fn compare_with_model(steps: [Step]) {
+fn Model.check_month(self, team: Team, month: Str, first: Int, days: Int) {
+  var lines = List<Text>(), total = 0
+  for lab in Lab.all {
+    for day in first..first + days {
+      (charge, speed) = (@charged_at(lab, team, day), @speed(lab, day))
+      if charge == 0 { continue }
+      total += charge
+      lines.push("{lab} {date(day)} {charge / speed} {decimal(speed)} {decimal(charge)}")
+    }
+  }
+
+  reply = admin().get("/groups/{team}/charges/{month}")
+  shown = json.decode<List<ShownCharge>>(reply.json_at("charges"))
+  expect shown.map(it => "{it.site} {it.date} {it.core_seconds} {it.speed} {it.charge}") == lines
+  expect reply.text_at("total") == decimal(total)
+}
+
+type TwoPlaces = Decimal(2)
+
+data ShownCharge is Json {
+  site: Text,
+  date: Text,
+  core_seconds: Int,
+  speed: TwoPlaces,
+  charge: Text,
+}
+
+fn compare_with_model(grid: Grid, steps: [Step]) {
   with_server(() => {
     var model = Model {}
+    if grid != usual_grid { model.take_step(:reconfigure(grid)) }
+
+    // Two start out equal, so that usage alone decides between them.
     for team in Team.all {
-      expect set_share(team.name, decimal(share_of(team))).status() == 200
+      model.take_step(:promise(team, if team is :lhcb { :small } else { :large }))
     }
 
     for lab in Lab.all {
@@ -208,14 +300,13 @@ fn compare_with_model(steps: [Step]) {
   })
 }
 
-test "the server agrees with a plain model" (steps: Steps) with scenarios {
+test "the server agrees with a plain model" (grid: Grid, steps: Steps) with scenarios {
   set_time_limit(5m)
-  compare_with_model(steps)
+  compare_with_model(grid, steps)
 }
 
 // Generated histories are short, and their jobs seldom overlap. This one is long and crowded.
-test "the server agrees with a plain model on a busy grid" with scenarios {
-  set_time_limit(5m)
+fn busy_history() -> List<Step> {
   var rng = random.new(2027), steps = List<Step>()
   for _ in 0..60 {
     (lab, number, ago) = (Lab.all[rng.below(2)], rng.below(8), rng.below(10))
@@ -238,5 +329,28 @@ test "the server agrees with a plain model on a busy grid" with scenarios {
     })
   }
 
-  compare_with_model(steps)
+  steps
+}
+
+test "the server agrees with a plain model on a busy grid" with scenarios {
+  set_time_limit(5m)
+  compare_with_model(usual_grid, busy_history())
+}
+
+test "the server agrees with a plain model while shares and settings change" with scenarios {
+  set_time_limit(5m)
+  var rng = random.new(5), steps = List<Step>()
+  for at, step in busy_history() {
+    steps.push(step)
+    if at % 2 == 0 {
+      steps.push(:promise(Team.all[rng.below(3)], Promise.all[rng.below(Promise.all.size)]))
+    }
+
+    if at % 10 == 5 {
+      fade = [1, 37, 10_000, 9999, 250, 3333][at / 10]
+      steps.push(:reconfigure(Grid { capacity: 1 + rng.below(300), fade }))
+    }
+  }
+
+  compare_with_model(Grid { capacity: 7, fade: 1250 }, steps)
 }
