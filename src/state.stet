@@ -156,7 +156,8 @@ pub State is saved_state.Stored {
       and sites.all_changes(before.sites, (_, _, _) => is_admin)
       and keys.all_changes(before.keys, (_, _, _) => is_admin)
 
-    tx.guard_rule("only an admin changes a group, a site or a key", only_admins)
+    kept_only_admins = tx.keeps_rule("only an admin changes a group, a site or a key", only_admins)
+    proved require kept_only_admins
 
     holder = before.keys.get(tx.user_id)?.holder
     own_usage = jobs.all_changes(before.jobs, ((site, _), _, _) => holder == :site(site))
@@ -176,7 +177,8 @@ pub State is saved_state.Stored {
       new_ratings is some(ratings) and ratings.first_day() <= was.first_day()
     })
 
-    tx.guard_rule("a day that has a rating always will", still_rated)
+    kept_still_rated = tx.keeps_rule("a day that has a rating always will", still_rated)
+    proved require kept_still_rated
 
     shares_fit = groups.total_change(before.groups, group => group.share.units) <= 0
       or groups.all().values().sum(group => group.share.units) <= whole

@@ -69,6 +69,16 @@ test "only a site or an admin changes its usage" {
     == "only a site or an admin changes its usage"
 }
 
+test "a site can't change another's jobs or ledger, even if the totals still agree" {
+  (job_at, booked_at) = each(("ral", "cern"), ("cern", "ral"))
+  broken = broken_by(as_key("k"), state => {
+    state.jobs.insert((job_at, "j1"), an_hour())
+    state.ledger.book(booked_at, an_hour())
+  })
+
+  expect broken == "only a site or an admin changes its usage"
+}
+
 test "the ledger adds up to the jobs" {
   rule = "the ledger adds up to the jobs"
   expect broken_by(as_admin(), state => state.ledger.book("cern", an_hour())) == rule
