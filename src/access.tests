@@ -1,8 +1,11 @@
 // These find every route by themselves, including any that's added later.
 import server/access_test { Customer }
 import server/request_search
-import server/scenarios
-import ./scenes { admin, client_for, new_key, report, SentJob, set_rating, set_share, with_server }
+import server/scenarios { anonymous }
+import server/two_worlds
+import ./scenes {
+  admin, client_for, new_key, report, SentJob, set_rating, set_share, set_up_grid, with_server,
+}
 
 // A customer is a site and a group, both with its name.
 fn set_up_customer(name: Str) -> Customer {
@@ -49,4 +52,42 @@ test "each route keeps sites and groups apart" with scenarios {
 
 test "no sequence of requests breaks a rule or panics" (seed: request_search.Seed) with scenarios {
   request_search.run(with_server, seed, set_up_customer)
+}
+
+// Every key sees each group's faded usage, so both worlds in these two tests have the same.
+test "only its own site can tell what a job was, or which ids are taken" with scenarios {
+  set_time_limit(5m)
+  two_worlds.run(with_server, worlds => {
+    set_up_grid()
+    cern = new_key("sites/cern")
+    others = ["sites/ral", "groups/atlas", "groups/cms", "schedulers/cern"].map(it => new_key(it))
+    _ = worlds.secretly_either(
+      owner: cern,
+      outsiders: others + [anonymous()],
+      () => report(cern, "cern", [SentJob { id: "wide", cores: 4, seconds: 900 }]),
+      () => report(cern, "cern", [SentJob { id: "long", cores: 1, seconds: 3600 }]),
+    )
+
+    worlds.also_get([
+      "/sites/cern/jobs/wide", "/sites/ral/jobs/wide", "/groups/atlas/charges/2027-03",
+    ])
+    for other in others { _ = other.delete("/sites/cern/jobs/wide") }
+    for other in others { _ = report(other, "cern", [SentJob { id: "wide" }]) }
+    _ = report(others[0], "ral", [SentJob { id: "wide" }])
+  })
+}
+
+test "another group can't tell where a group's work ran" with scenarios {
+  set_time_limit(5m)
+  two_worlds.run(with_server, worlds => {
+    set_up_grid()
+    _ = worlds.secretly_either(
+      owner: new_key("groups/atlas"),
+      outsiders: [new_key("groups/cms"), new_key("schedulers/atlas"), anonymous()],
+      () => report(admin(), "cern", [SentJob { cores: 4 }]),
+      () => report(admin(), "ral", [SentJob { cores: 10 }]),
+    )
+
+    worlds.also_get(["/groups/atlas/charges/2027-03", "/groups/cms/charges/2027-03"])
+  })
 }
