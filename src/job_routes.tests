@@ -130,3 +130,32 @@ test "a report that races with a correction ends up at the corrected rating" {
     expect admin().get("/groups/atlas").text_at("faded_usage") == "36000.00"
   })
 }
+
+test "when a job is withdrawn twice and resent at once, it's charged once or not at all" {
+  with_server(() => {
+    set_up_grid()
+    _ = send_batch(0)
+    replies = simulate(only: [], () => tasks.map_index(3, i => {
+      if i == 0 { send_batch(0) } else { admin().delete("/sites/cern/jobs/a0") }
+    }))
+
+    left = 1 + replies[0].int_at("recorded") - replies.count(reply => reply.status() == 204)
+    expect replies[1..].map(reply => reply.status()).sorted() is [204, 204 | 404]
+    expect admin().get("/sites/cern/jobs/a0").status() == [404, 200][left]
+    expect admin().get("/groups/atlas").text_at("faded_usage") == ["36000.00", "72000.00"][left]
+  })
+}
+
+// The jobs are on disk and the ledger is in memory, so a crash could part them.
+test "whatever fails, a withdrawal takes back both the job and its charge, or neither" {
+  set_time_limit(5m)
+  with_server(() => {
+    set_up_grid()
+    _ = send_batch(0)
+    reply = simulate(() => admin().delete("/sites/cern/jobs/a0"))
+    status = admin().get("/sites/cern/jobs/a0").status()
+    expect status == 404 or (status == 200 and reply.end is not :status(204))
+    expect admin().get("/groups/atlas").text_at("faded_usage")
+      == if status == 404 { "36000.00" } else { "72000.00" }
+  })
+}
