@@ -20,6 +20,8 @@ pub proof fn a_correction_moves_only_its_sites_part(
     == day_total(before, group, day) - before.charged(group, site, day)
 
   total_splits_at(before, site, group, day)
+
+  // So each total is this site's part plus the rest, and the rest is the same in both.
   total_splits_at(after, site, group, day)
   prove charged_elsewhere(after.sites.entries(), before.ledger, site, group, day)
     == charged_elsewhere(before.sites.entries(), before.ledger, site, group, day)
@@ -55,8 +57,6 @@ proof fn total_splits_at(state: State, site: Text, group: Text, day: Day) {
         price(ratings, day, state.ledger.used(group, name, day))
       },
     )
-  } else {
-    prove state.sites.row(site) is none
   }
 }
 
@@ -123,19 +123,5 @@ pub proof fn a_group_that_stops_fades_as_forecast(
 
   if then > today {
     a_group_that_stops_fades_as_forecast(now, later, group, today, then - 1, fade)
-  } else {
-    same_totals_fade_alike(now, later, group, today, fade)
   }
-}
-
-proof fn same_totals_fade_alike(a: State, b: State, group: Text, today: Day, fade: Fade) {
-  require every day: Day {
-    day > today or day_total(a, group, day) == day_total(b, group, day)
-  }
-
-  decreases today - earliest_day
-
-  claim usage_on(a, group, today, fade) == usage_on(b, group, today, fade)
-
-  if today > earliest_day { same_totals_fade_alike(a, b, group, today - 1, fade) }
 }

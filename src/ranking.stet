@@ -46,7 +46,6 @@ pub proof fn less_usage_never_lowers_priority(a: Account, b: Account, policy: Po
   claim a.promised_priority(policy) >= b.promised_priority(policy)
 
   spec (larger, smaller) = (policy.allowance(a.share), policy.allowance(b.share))
-  prove larger >= smaller
   priority_is_monotonic(a.usage, larger, b.usage, smaller)
 }
 
@@ -60,7 +59,8 @@ proof fn priority_is_monotonic(less: Int, larger: Int, more: Int, smaller: Int) 
     prove better * (larger + less) >= 1_000_000 * larger
     prove 0 <= better <= 1_000_000
     prove better * more >= better * less
-    prove (1_000_000 - better) * larger >= (1_000_000 - better) * smaller
+
+    // So `better` is at least the worse priority before that's rounded up.
     prove better * (smaller + more) >= 1_000_000 * smaller
   }
 }
@@ -150,10 +150,5 @@ proof fn ranks_follow_the_order(accounts: [Account], i: Int, j: Int, policy: Pol
   claim if a.goes_before(b, policy) { a.rank_in(accounts, policy) < b.rank_in(accounts, policy) }
   claim if not b.goes_before(a, policy) {
     a.rank_in(accounts, policy) <= b.rank_in(accounts, policy)
-  }
-
-  prove if not b.goes_before(a, policy) {
-    accounts.without(i).count(other => other.goes_before(a, policy))
-      <= accounts.without(i).count(other => other.goes_before(b, policy))
   }
 }

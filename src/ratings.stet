@@ -95,10 +95,11 @@ proof fn removal_reprices(before: Ratings, after: Ratings, at: Int, day: Day) {
     speed_at(before, i, day)
     if i == at {
       prove before.governs(from, day)
+
+      // The previous rating was in force until this one began, and now it runs on.
       speed_at(before, at - 1, from - 1)
       speed_at(after, at - 1, day)
     } else {
-      prove not before.governs(from, day)
       speed_at(after, if i < at { i } else { i - 1 }, day)
     }
   }

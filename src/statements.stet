@@ -60,10 +60,6 @@ pub fn for_group(state: State, group: Text, first: Day, last: Day) -> Statement 
   var lines = List<Line>()
   sites = state.sites.all().to_list()
   for done, (site, ratings) in sites {
-    invariant every line in lines {
-      line.is_right(state, group) and first <= line.charge.day <= last
-    }
-
     invariant every i in 0..done {
       every day: Day {
         if first <= day <= last and state.charged(group, sites[i].0, day) > 0 {
@@ -71,9 +67,6 @@ pub fn for_group(state: State, group: Text, first: Day, last: Day) -> Statement 
         }
       }
     }
-
-    invariant lines.sum(line => line.charge.amount)
-      == sites[..done].sum(((name, _)) => site_total(state, group, name, first, last + 1))
 
     lines.append(lines_at(state, group, site, ratings, first, last))
   }
@@ -110,16 +103,6 @@ fn lines_at(
 
   var lines = List<Line>()
   for day in first..last + 1 {
-    invariant every line in lines {
-      line.is_right(state, group) and first <= line.charge.day <= last
-    }
-
-    invariant every earlier: Day {
-      if first <= earlier < day and state.charged(group, site, earlier) > 0 {
-        any line in lines { line.site == site and line.charge.day == earlier }
-      }
-    }
-
     invariant lines.sum(line => line.charge.amount) == site_total(state, group, site, first, day)
 
     core_seconds = state.ledger.used(group, site, day)

@@ -49,7 +49,6 @@ fn daily_charges(state: State, group: Text, today: Day) -> List<Amount> {
   var tally = Tally { today }
   sites = state.sites.all().to_list()
   for done, (site, ratings) in sites {
-    invariant tally.today == today
     invariant every day: Day {
       day > today
         or tally.on(day) == sites[..done].sum(((name, _)) => state.charged(group, name, day))
@@ -127,7 +126,6 @@ fn Tally.add_page(edit self, first_day: Int, page: Page, ratings: Ratings) {
   }
 
   for offset, core_seconds in page.core_seconds {
-    invariant @today == old @today
     invariant every day: Day {
       day > @today
         or @on(day)
