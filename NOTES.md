@@ -24,6 +24,8 @@ SPEC.md is a brief, so these were decided here. README.md has the formulas.
 5. A group that keeps within its share every day is never throttled.
 6. A group that stops now recovers on the day that it was told, no sooner and no later.
 7. The promised shares never add up to more than the whole grid.
+8. Each group's usage at each site on each day is just what the stored jobs ran there that day, and
+   every day with usage has a rating.
 
 ## Other rules
 
@@ -37,7 +39,8 @@ SPEC.md is a brief, so these were decided here. README.md has the formulas.
 - A report gets 409 `id_reused` if a job's id was used for a different job. It gets 422 for an
   `unknown_group`, for a job that ends after the server's clock (`not_finished`), for one that starts
   before the site's first rating (`no_rating`), and if one group's day at the site would pass 2^56
-  core-seconds (`too_much_usage`).
+  core-seconds (`too_much_usage`). The first of these that applies is the one given, and none
+  applies to an exact repeat of a stored job.
 - A withdrawn job's id is free again, so a report that's resent afterward is charged again.
 - A job that's reported late has already faded from the days that it ran. One that's still running
   isn't known yet, so a recovery date leaves it out.

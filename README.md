@@ -68,33 +68,64 @@ sent as strings so that no JSON reader rounds them. Days are in UTC.
 
 ## What's proved
 
-- Given the groups' shares and faded usage, of two with equal shares the one with less usage ranks
-  higher, and its priority is no lower. The ranking lists every group, best first.
-- A job's piece for each day is just the time that it ran that day. The pieces sum exactly to its
-  core-seconds, each is charged at its own day's rating, and those charges sum exactly to its total.
-- Adding, correcting or removing a site's rating changes no other site's charges, and no job or
-  recorded usage. Adding or correcting one reprices only the days that it covers.
-- Accepting a job adds exactly its pieces to its own group and site. Accepting it again changes
-  nothing, and withdrawing it takes exactly those pieces back.
-- Given a group's daily charges, if it kept within its share every day, it isn't throttled. A
-  throttle is never above the share, and is never 0 for a group that has one.
-- Given those charges, a group that stops is within its allowance after `days_to_recover` days, and
-  not before. Any usage fades to nothing in the end.
+Of every route, including any that's added later:
 
-The proofs take the store's own code on trust, and cover the calls that return.
+- The recorded usage of each group, at each site, on each day, is just what the stored jobs ran
+  there that day. So a stored job is counted once, and a withdrawn one isn't counted.
+- Every stored job has its group, all usage is on days that have a rating, and a day that has a
+  rating never loses it.
+- A write that changes ratings changes one site's, and nothing else.
+- Only an admin changes shares, ratings and keys.
+
+Of the functions that the routes call:
+
+- **Jobs.** A job's piece for each day is just the time that it ran that day. The pieces sum exactly
+  to its core-seconds, each is charged at its own day's rating, and those charges sum exactly to its
+  total.
+- **Reports.** A well-formed job is accepted unless one of the reasons in NOTES.md applies, and then
+  it's refused with that reason. Accepting it adds exactly its pieces to its own group and site.
+  Accepting it again changes nothing, and withdrawing it takes exactly those pieces back.
+- **Corrections.** Adding or correcting a rating reprices just the days that it covers. Removing one
+  gives those days the rating before it, and is refused only for a site's first or a missing one. No
+  other site's charges change, so a group's total for a day moves only by that site's part, and a
+  group that never ran there keeps its faded usage.
+- **What's shown.** A month's statement has each of those charges once, and their exact total. Faded
+  usage is the same charges, added over all sites and faded as above. The allowance, priority, rank
+  and throttle are what the formulas above give.
+- **Ranks.** The ranking lists every group that it's given, best first. Of two with equal shares, the
+  one with less usage ranks higher, and with equal usage too they tie. With no more usage, a larger
+  share never ranks lower, and any share ranks above none. A group that has a share and is within
+  its allowance ranks above every group that's 0.001% or more over its own.
+- **Throttles.** A group whose charges were within its present share every day isn't throttled. A
+  throttle is never above the share, and is never 0 for a group that has one.
+- **Recovery.** A group that stops is within its allowance after `days_to_recover` days, and not
+  before, whatever the others do. That's if its past charges, its share and the settings stay as
+  they are. Any usage fades to nothing in the end.
+- **Two panics can't happen:** withdrawing a job that wasn't booked, and charging a day that has no
+  rating.
+
+The proofs take the store's own code on trust. The first two rules about routes, and the two panics,
+are proved for data that began empty and was written by these routes, and nothing rereads old data
+to check that. Otherwise the proofs cover the calls that return, so they don't rule out an overflow
+or running out of time.
 
 ## What's checked on every write
 
-The shares add up to at most 100%. The ledger's total moves by just as much as the jobs' does. Only
-an admin changes shares, ratings and keys, and only a site or an admin changes that site's usage. A
-day that has a rating never loses it.
+The shares add up to at most 100%. There are at most 1,000 groups and 1,000 sites. Only a site or an
+admin changes that site's usage. As a backstop to the proofs, the ledger's grand total moves by just
+as much as the jobs' does, only an admin changes shares, ratings and keys, and a rated day stays so.
 
 ## What's only tested
 
-Gathering a group's daily charges from all its sites, the exact values of priorities and throttles,
-and the replies are compared with a plain model on generated histories. Tests also cover which
-reports are refused, who may read what, and that an accepted report survives crashes, disk faults
-and races. A script runs the built server with 1,000 groups, 1,000 sites and the largest report.
+The proofs stop at the routes' own code: reading a request, passing on the right group, date and
+settings, and writing the reply. That is compared with a plain model, on generated histories in
+which the shares, the capacity and the fade change too. Finding out who is calling is only tested.
+
+Tests also cover who may read what, and that no reply tells others what a site's jobs were, or tells
+another group or a scheduler where a group ran. Faded usage is shown to every key, so those tests
+keep it the same, and someone who watches it may still infer something. They cover that a report is
+saved whole or not at all, and that reports and withdrawals survive crashes, disk faults and races.
+A script runs the built server with 1,000 groups, 1,000 sites and the largest report.
 
 ## Size
 
