@@ -18,3 +18,12 @@ test "a day that can't be counted is refused" {
   ledger.book("cern", job(0, 1))
   expect ledger.book("cern", job(0, 1)) fails Overflow {}
 }
+
+test "a withdrawn job leaves only the pages that other jobs use" {
+  var ledger = Ledger {}
+  (right, wrong) = (job(40 * day_length, 1), job(0, 366 * day_length))
+  ledger.book("cern", right)
+  ledger.book("cern", wrong)
+  ledger.unbook("cern", wrong)
+  expect ledger.pages.size() == 1 and ledger.used("atlas", "cern", 40) == 2
+}
