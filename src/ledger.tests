@@ -1,3 +1,6 @@
+import server/saved_state
+import ./state { admin_role, State }
+
 const day_length = 86_400
 
 fn job(start: Int, seconds: Int) -> Job {
@@ -26,4 +29,13 @@ test "a withdrawn job leaves only the pages that other jobs use" {
   ledger.book("cern", wrong)
   ledger.unbook("cern", wrong)
   expect ledger.pages.size() == 1 and ledger.used("atlas", "cern", 40) == 2
+}
+
+// This would be in state.tests, but only this module can write a page.
+test "no change can save an empty page" {
+  var after = State {}
+  after.ledger.pages.put(("atlas", "cern", 0), Page {})
+  var tx = saved_state.fake_tx("root", Moment.epoch(), role: admin_role)
+  saved_state.run_rules(State {}, after, edit tx)
+  expect tx.broken_rule?.text() == "no empty page is saved"
 }

@@ -4,7 +4,7 @@ import json { Json }
 import server/saved_state { Tx }
 import server/store
 import ./jobs { Job }
-import ./ledger { Ledger, part_of }
+import ./ledger { Ledger, Page, part_of }
 import ./ratings { Rating, Ratings, RemoveError }
 import ./units { Day, Share, whole }
 
@@ -171,6 +171,9 @@ pub State is saved_state.Stored {
     booked = ledger.pages.total_change(before.ledger.pages, page => page.total())
     reported = jobs.total_change(before.jobs, job => job.core_seconds())
     tx.guard_rule("the ledger adds up to the jobs", booked == reported)
+
+    pages_are_used = ledger.pages.all_changes(before.ledger.pages, (_, _, page) => page != Page {})
+    tx.guard_rule("no empty page is saved", pages_are_used)
 
     still_rated = sites.all_changes(before.sites, (_, old_ratings, new_ratings) => {
       was = old_ratings else return true
