@@ -114,6 +114,7 @@ or running out of time.
 The shares add up to at most 100%. There are at most 1,000 groups and 1,000 sites. Only a site or an
 admin changes that site's usage. As a backstop to the proofs, the ledger's grand total moves by just
 as much as the jobs' does, only an admin changes shares, ratings and keys, and a rated day stays so.
+No empty page of the ledger is saved, so a withdrawn job gives its memory back.
 
 ## What's only tested
 

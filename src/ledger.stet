@@ -37,7 +37,7 @@ fn Ledger.set_used(edit self, group: Text, site: Text, day: Day, core_seconds: S
   key = (group, site, day.floor_div(days_per_page))
   var page = @pages.get(key) else Page {}
   page.core_seconds[day.floor_mod(days_per_page)] = core_seconds
-  @pages.put(key, page)
+  if page == Page {} { @pages.remove(key) } else { @pages.put(key, page) }
 }
 
 // One group's use of one site on one day would be too large to count.
