@@ -1,0 +1,67 @@
+#!/usr/bin/env python3
+"""Fills the built server's memory with history, and sees that it can still be read."""
+import http.client
+import json
+import os
+import subprocess
+
+TOKEN = "a-long-token-for-the-admin"
+
+
+def start(memory):
+    settings = {"ADMIN_TOKENS": f"root:{TOKEN}", "CAPACITY": "1", "STET_MEMORY": memory}
+    server = subprocess.Popen(
+        [os.environ["PROGRAM"]], env=os.environ | settings, stdout=subprocess.PIPE
+    )
+    assert server.stdout.readline(), "the server didn't start"
+    return server
+
+
+def call(method, path, body=None):
+    connection = http.client.HTTPConnection("127.0.0.1", int(os.environ["PORT"]), timeout=60)
+    headers = {"authorization": f"Bearer {TOKEN}", "content-type": "application/json"}
+    connection.request(method, path, body and json.dumps(body), headers)
+    response = connection.getresponse()
+    text = response.read()
+    connection.close()
+    return response.status, text
+
+
+def succeed(method, path, body=None):
+    status, text = call(method, path, body)
+    assert status == 200, (method, path, status, text)
+    return text
+
+
+def year_long_job(group, year):
+    return {
+        "id": f"{group}-{year}",
+        "group": group,
+        "cores": 1,
+        "memory_mb": 0,
+        "started_at": f"{year}-01-01T00:00:00Z",
+        "seconds": 365 * 86_400,
+    }
+
+
+def fill():
+    for site in range(1000):
+        succeed("PUT", f"/sites/s{site}/ratings/1970-01-01", {"speed": 1})
+
+    for group in ["atlas", "cms"]:
+        succeed("PUT", f"/groups/{group}", {"share": 50})
+        for site in range(1000):
+            jobs = [year_long_job(group, year) for year in range(1970, 2020)]
+            status, text = call("POST", f"/sites/s{site}/jobs", {"jobs": jobs})
+            if status == 507:
+                return
+            assert status == 200, (status, text)
+    assert False, "the memory never filled"
+
+
+server = start("128M")
+try:
+    fill()
+    succeed("GET", "/rankings")
+finally:
+    server.kill()
