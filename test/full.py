@@ -1,11 +1,25 @@
 #!/usr/bin/env python3
-"""Fills the built server's memory with history, and sees that it can still be read."""
+"""Fills the built server's memory with history, and sees that every read still gives its answer."""
 import http.client
 import json
 import os
+import re
 import subprocess
 
 TOKEN = "a-long-token-for-the-admin"
+
+# One for each route that reads. The month is a quiet one, since a server that's short of memory
+# refuses a large reply.
+READS = [
+    "/rankings",
+    "/groups/atlas",
+    "/groups/cms/charges/2025-01",
+    "/sites",
+    "/sites/s0",
+    "/sites/s0/jobs/atlas-1970",
+    "/keys",
+    "/healthz",
+]
 
 
 def start(memory):
@@ -30,7 +44,6 @@ def call(method, path, body=None):
 def succeed(method, path, body=None):
     status, text = call(method, path, body)
     assert status == 200, (method, path, status, text)
-    return text
 
 
 def year_long_job(group, year):
@@ -50,6 +63,7 @@ def fill():
 
     for group in ["atlas", "cms"]:
         succeed("PUT", f"/groups/{group}", {"share": 50})
+        succeed("POST", "/sites/s0/jobs", {"jobs": [year_long_job(group, 2025)]})
         for site in range(1000):
             jobs = [year_long_job(group, year) for year in range(1970, 2020)]
             status, text = call("POST", f"/sites/s{site}/jobs", {"jobs": jobs})
@@ -59,9 +73,27 @@ def fill():
     assert False, "the memory never filled"
 
 
+def read_all():
+    # Midnight may pass during the test. All of the usage has long faded, so only the date moves.
+    replies = {}
+    for path in READS:
+        status, text = call("GET", path)
+        replies[path] = status, re.sub(rb'^\{"date":"[-0-9]+",', b"{", text)
+    return replies
+
+
 server = start("128M")
 try:
     fill()
-    succeed("GET", "/rankings")
+    when_full = read_all()
+
+    server.kill()
+    server.wait()
+    server = start("1G")
+    with_room = read_all()
+
+    assert all(status == 200 for status, _ in with_room.values()), with_room
+    wrong = {path: reply for path, reply in when_full.items() if reply != with_room[path]}
+    assert not wrong, wrong
 finally:
     server.kill()
