@@ -15,8 +15,12 @@ import ./units { amount_text, Name, Share }
 import ./usage
 
 pub fn add_routes(edit router: http.Router<Text>) {
-  router.read("GET /rankings", show_rankings)
-  router.read("GET /groups/:group", show_group)
+  // These read all of history. Without a time limit of their own, they'd be stopped after 250 ms of
+  // CPU time whenever the server was short of memory.
+  router.with(http.Options { time_limit: 30s }, long_reads => {
+    long_reads.read("GET /rankings", show_rankings)
+    long_reads.read("GET /groups/:group", show_group)
+  })
 }
 
 data Standing {
