@@ -76,6 +76,7 @@ Of every route, including any that's added later:
   rating never loses it.
 - A write that changes ratings changes one site's, and nothing else.
 - Only an admin changes shares, ratings and keys.
+- Only a site's own key or an admin changes that site's jobs and usage.
 
 Of the functions that the routes call:
 
@@ -111,10 +112,10 @@ or running out of time.
 
 ## What's checked on every write
 
-The shares add up to at most 100%. There are at most 1,000 groups and 1,000 sites. Only a site or an
-admin changes that site's usage. As a backstop to the proofs, the ledger's grand total moves by just
-as much as the jobs' does, only an admin changes shares, ratings and keys, and a rated day stays so.
-No empty page of the ledger is saved, so a withdrawn job gives its memory back.
+The shares add up to at most 100%. There are at most 1,000 groups and 1,000 sites. No empty page of
+the ledger is saved, so a withdrawn job gives its memory back. As a backstop to the proofs, the
+ledger's grand total moves by just as much as the jobs' does, a rated day stays so, and the two
+rules on who may change what are checked too.
 
 ## What's only tested
 

@@ -4,6 +4,7 @@ import error
 import server/auth
 import server/config
 import server/http
+import server/saved_state { Tx }
 import ./state { admin_role, database, Holder, State }
 
 // A caller is an admin from the settings, or a stored key, whose id is then the caller's.
@@ -18,18 +19,22 @@ pub fn sign_in(request: http.SignInRequest, admins: config.Tokens) -> auth.SignI
   })
 }
 
-// Fails unless the caller may report and look up this site's jobs.
+// Fails unless the caller may look up this site's jobs.
 pub fn check_site(state: State, caller: http.SignedIn<Text>, site: Str) {
-  check_holder(state, caller, :site(site))
+  check_holder(state, caller.id, caller.role, :site(site))
+}
+
+// Fails unless the change is made for someone who may report and withdraw this site's jobs. It asks
+// `tx` who that is, as `State.rules` does.
+pub fn check_reporter(state: State, tx: Tx, site: Str) {
+  check_holder(state, tx.user_id, tx.role, :site(site))
 }
 
 // Fails unless the caller may see this group's details.
 pub fn check_leader(state: State, caller: http.SignedIn<Text>, group: Str) {
-  check_holder(state, caller, :leader(group))
+  check_holder(state, caller.id, caller.role, :leader(group))
 }
 
-fn check_holder(state: State, caller: http.SignedIn<Text>, holder: Holder) {
-  if caller.role < admin_role and state.keys.get(caller.id)?.holder != holder {
-    fail error.forbidden()
-  }
+fn check_holder(state: State, id: Str, role: Int, holder: Holder) {
+  if role < admin_role and state.keys.get(id)?.holder != holder { fail error.forbidden() }
 }

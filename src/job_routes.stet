@@ -42,7 +42,7 @@ data Receipt is Json { recorded: Int = 0, repeated: Int = 0 }
 // The whole report is saved or none of it is, so a site can always just send it again.
 fn report_jobs(caller: SignedIn<Text>, request: Request, site: Name, report: Report) -> Response {
   database.write(request, caller, (state, tx) => {
-    access.check_site(state, caller, site)
+    access.check_reporter(state, tx, site)
     if not state.sites.has(site) { fail error.not_found() }
 
     var receipt = Receipt {}
@@ -91,8 +91,8 @@ fn error_for(refusal: Refusal) -> error.Error {
 }
 
 fn withdraw_job(caller: SignedIn<Text>, request: Request, site: Name, id: Str) -> Response {
-  database.write(request, caller, (state, _) => {
-    access.check_site(state, caller, site)
+  database.write(request, caller, (state, tx) => {
+    access.check_reporter(state, tx, site)
     if not reporting.withdraw(edit state, site, id) { fail error.not_found() }
     http.empty(204)
   })

@@ -28,7 +28,15 @@ pub fn Ledger.used(self, group: Text, site: Text, day: Int) -> Size {
   page.core_seconds[day.floor_mod(days_per_page)]
 }
 
+// Whether the two have the same pages for every other site.
+pub spec fn Ledger.differs_only_at(self, before: Ledger, site: Text) -> Bool {
+  every key: (Text, Text, Int) {
+    key.1 == site or identical(@pages.row(key), before.pages.row(key))
+  }
+}
+
 fn Ledger.set_used(edit self, group: Text, site: Text, day: Day, core_seconds: Size) {
+  claim @differs_only_at(old self, site)
   claim every g: Text, s: Text, d: Int {
     @used(g, s, d)
       == if (g, s, d) == (group, site, day) { core_seconds } else { (old self).used(g, s, d) }
@@ -52,6 +60,7 @@ pub spec fn Ledger.has_room_for(self, site: Text, job: Job) -> Bool {
 
 // Adds each of the job's pieces to its day.
 pub fn Ledger.book(edit self, site: Text, job: Job) {
+  claim @differs_only_at(old self, site)
   claim succeeds == (old self).has_room_for(site, job)
   claim if succeeds {
     every g: Text, s: Text, d: Int {
@@ -73,6 +82,7 @@ pub fn Ledger.book(edit self, site: Text, job: Job) {
 
 // Takes back the pieces of a job that was booked.
 pub fn Ledger.unbook(edit self, site: Text, job: Job) {
+  claim @differs_only_at(old self, site)
   claim every g: Text, s: Text, d: Int {
     @used(g, s, d) == (old self).used(g, s, d) - part_of(job, site, g, s, d)
   }

@@ -76,8 +76,9 @@ pub fn withdraw(edit state: State, site: Text, id: Text) -> Bool {
   true
 }
 
-// Whether the two differ in nothing but this job and the ledger.
+// Whether the two differ in nothing but this job and its site's part of the ledger.
 spec fn changes_only_job(after: State, before: State, site: Text, id: Text) -> Bool {
   identical(after, State { ..before, jobs: after.jobs, ledger: after.ledger })
     and after.jobs.differs_only_at(before.jobs, (site, id))
+    and after.ledger.differs_only_at(before.ledger, site)
 }

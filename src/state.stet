@@ -166,7 +166,9 @@ pub State is saved_state.Stored {
         ((_, site, _), _, _) => holder == :site(site),
       )
 
-    tx.guard_rule("only a site or an admin changes its usage", is_admin or own_usage)
+    kept_own_usage =
+      tx.keeps_rule("only a site or an admin changes its usage", is_admin or own_usage)
+    proved require kept_own_usage
 
     booked = ledger.pages.total_change(before.ledger.pages, page => page.total())
     reported = jobs.total_change(before.jobs, job => job.core_seconds())
