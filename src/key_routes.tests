@@ -61,3 +61,22 @@ test "a report that races with its key's revocation is either saved or refused" 
     expect statuses == [204, if saved { 200 } else { 401 }]
   })
 }
+
+test "a revoked key can't reach its records, even by repeating a request that worked" {
+  with_server(() => {
+    set_up_grid()
+    issued = ["sites/cern", "groups/atlas"].map(holder => admin().post("/{holder}/keys", ""))
+    (site, leader) = (client_for("cern", issued[0]), client_for("atlas", issued[1]))
+    repeater = site.with_header("idempotency-key", "first-report")
+    for status in [200, 401] {
+      expect report(repeater, "cern", [SentJob {}]).status() == status
+      expect site.get("/sites/cern/jobs/j1").status() == status
+      expect leader.get("/groups/atlas").status() == status
+      expect leader.get("/groups/atlas/charges/2027-03").status() == status
+      for key in issued { _ = admin().delete("/keys/{key.text_at("id")}") }
+    }
+
+    expect site.delete("/sites/cern/jobs/j1").status() == 401
+    expect admin().get("/sites/cern/jobs/j1").status() == 200
+  })
+}

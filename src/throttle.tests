@@ -13,3 +13,10 @@ test "a throttle starts just over the allowance, and tightens with usage" {
 test "a group with no share is stopped by any usage" {
   expect cap_at(0, 0) is none and cap_at(0, 1) == 0
 }
+
+// The proofs don't rule out an overflow. 2^100 is more than 1,000 full sites could ever charge.
+test "the largest usage has a priority and a throttle, at the largest allowance" {
+  largest = Policy { capacity: 1_000_000_000_000, fade: 0.01 }
+  account = Account { group: "g", share: 100, usage: i128(1) << 100 }
+  expect account.priority(largest) == 1 and cap(account, largest) == 0.01
+}
