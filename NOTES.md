@@ -13,7 +13,14 @@ SPEC.md is a brief, so these were decided here. README.md has the formulas.
 - **How does memory count?** A job is billed for its cores, or for one core per 2,000 MB begun,
   whichever is more. So one core with 2,001 MB is billed as two.
 - **Which rating does a long job get?** Each day's piece gets that day's rating. Days are in UTC.
-- **Who corrects a rating?** Only an admin, since a site could otherwise set any group's charges.
+- **Who corrects a rating?** Only an admin, since a site could otherwise reprice all of its past.
+- **How far is a site trusted?** Fully. It has no quota and no stated size, so its key can throttle
+  any group with made-up jobs, withdraw old ones, or fill the server. A limit on each site's cores
+  and on a report's age would narrow that, but could refuse an honest backlog.
+- **Should a cut in a share count against past work?** It does, so a group that kept to its old share
+  can be throttled at once. The alternative is to date shares, as ratings are.
+- **May a first rating that's dated too early be removed?** No, only its speed can be corrected. It
+  could be allowed where no job ran on its days.
 
 ## Rules that must always hold
 
@@ -21,8 +28,9 @@ SPEC.md is a brief, so these were decided here. README.md has the formulas.
 2. A long job is spread over the days it ran, and those pieces sum exactly to its total.
 3. Correcting a site's rating changes only that site's charges.
 4. A job that was accepted is charged once, however often it's sent and whatever crashes.
-5. A group that keeps within its share every day is never throttled.
-6. A group that stops now recovers on the day that it was told, no sooner and no later.
+5. A group that keeps within its present share every day is never throttled.
+6. A group that stops now recovers on the day that it was told, no sooner and no later, if its past
+   charges, its share and the settings stay as they are.
 7. The promised shares never add up to more than the whole grid.
 8. Each group's usage at each site on each day is just what the stored jobs ran there that day, and
    every day with usage has a rating.

@@ -127,10 +127,15 @@ Tests also cover who may read what, and that no reply tells others what a site's
 another group or a scheduler where a group ran. Faded usage is shown to every key, so those tests
 keep it the same, and someone who watches it may still infer something. They cover that a report is
 saved whole or not at all, and that reports and withdrawals survive crashes, disk faults and races.
-A script runs the built server with 1,000 groups, 1,000 sites and the largest report.
+A script runs the built server with 1,000 groups, 1,000 sites and the largest report. Another fills
+its memory, and sees that each read still gives the same answer.
 
 ## Size
 
 No charge is stored, so a correction is one small write, and a ranking reads all of the history.
 With ten years of 200 sites that each serve ten groups, a ranking took 0.1 s and the server 45 MB.
 Reports of 1,000 jobs were saved at about 70,000 jobs a second. Jobs are kept on disk for good.
+
+A ranking also reads every site's ratings once for each group. With 1,000 groups, and 1,000 sites of
+120 ratings each, that took 2 s. It may take up to 30 s. Once three quarters of the memory limit
+(`STET_MEMORY`) is in use, reports and long statements may get 507 or 503, but rankings go on.
