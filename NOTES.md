@@ -2,25 +2,7 @@
 
 ## Open questions
 
-SPEC.md is a brief, so these were decided here. README.md has the formulas.
-
-- **What is a share a percentage of?** Of a capacity that the operator sets, and not of what the
-  others happened to use. So a group's throttle and recovery date depend on nobody else's work, and
-  a group that's alone on an idle grid can be throttled. A scheduler with idle cores may ignore that.
-- **May a throttled group rank above one that isn't?** Priorities have six digits, and less usage
-  settles a tie. So a small group that's under 0.001% over its allowance can rank just above a large
-  one that's at its own. That was left as it is. A group with no share ranks last even if it's idle.
-- **How does memory count?** A job is billed for its cores, or for one core per 2,000 MB begun,
-  whichever is more. So one core with 2,001 MB is billed as two.
-- **Which rating does a long job get?** Each day's piece gets that day's rating. Days are in UTC.
-- **Who corrects a rating?** Only an admin, since a site could otherwise reprice all of its past.
-- **How far is a site trusted?** Fully. It has no quota and no stated size, so its key can throttle
-  any group with made-up jobs, withdraw old ones, or fill the server. A limit on each site's cores
-  and on a report's age would narrow that, but could refuse an honest backlog.
-- **Should a cut in a share count against past work?** It does, so a group that kept to its old share
-  can be throttled at once. The alternative is to date shares, as ratings are.
-- **May a first rating that's dated too early be removed?** No, only its speed can be corrected. It
-  could be allowed where no job ran on its days.
+None. The owner's answers are under "Decided", below.
 
 ## Rules that must always hold
 
@@ -34,8 +16,30 @@ SPEC.md is a brief, so these were decided here. README.md has the formulas.
 7. The promised shares never add up to more than the whole grid.
 8. Each group's usage at each site on each day is just what the stored jobs ran there that day, and
    every day with usage has a rating.
+9. A job with at most 2,048 MB for each of its cores is billed, when it's accepted, for just its
+   cores.
+10. A stored job's billed cores never change, and withdrawing it takes back exactly what it added,
+    whichever rule it came in under.
+11. A request that's refused changes nothing.
 
 ## Other rules
+
+### Decided
+
+SPEC.md is a brief, so the owner settled these. README.md has the formulas.
+
+- A core comes with 2,048 MB. Jobs that were accepted when it came with 2,000 MB keep their billed
+  cores. What counts is when a job is accepted, and not when it ran.
+- A share is a percentage of the capacity that the operator sets. So a group's throttle and recovery
+  date depend on nobody else's work, and a group that's alone on an idle grid can be throttled.
+- Ranks go by the six-digit priority and then by usage. An excess of under 0.001% needn't show, so a
+  small group that's just over its allowance can rank above a large one that's at its own.
+- Each UTC day's piece of a job gets that day's rating, and only an admin corrects ratings.
+- Sites are trusted, and have no quota.
+- A new share applies at once, against past work too.
+- A site's first rating can't be removed until there's an earlier one.
+
+### Details
 
 - A name is 1 to 64 of a-z, 0-9, `-` and `_`. A job's id is 1 to 200 letters, digits and `-_.:#@`,
   doesn't begin with a dot, and is its site's own.
@@ -52,8 +56,7 @@ SPEC.md is a brief, so these were decided here. README.md has the formulas.
 - A withdrawn job's id is free again, so a report that's resent afterward is charged again.
 - A job that's reported late has already faded from the days that it ran. One that's still running
   isn't known yet, so a recovery date leaves it out.
-- A rating may be dated in the future. A site's first rating can't be removed until there's an
-  earlier one.
-- A new share, `CAPACITY` or `DAILY_FADE` applies at once, and a new fade applies to all of history.
+- A rating may be dated in the future.
+- A new `CAPACITY` or `DAILY_FADE` applies at once, and a new fade applies to all of history.
 - If the clock is set back, usage on days that are then ahead isn't counted until they come again.
 - Every key can see every group's faded usage, in the rankings.
