@@ -22,7 +22,7 @@ test "a bad share, a bad name and a stranger are refused" {
       expect set_share("atlas", share).status() == 400
     }
 
-    expect set_share("ATLAS", "10").status() == 404
+    expect set_share("ATLAS", "10").status() == 400
     expect anonymous().put("/groups/atlas", `{"share":10}`).status() == 401
   })
 }

@@ -34,6 +34,6 @@ test "a bad speed or date is refused" {
       expect set_rating("cern", "2027-01-01", speed).status() == 400
     }
 
-    expect set_rating("cern", "2027-02-30", "10").status() == 404
+    expect set_rating("cern", "2027-02-30", "10").status() == 400
   })
 }
