@@ -1,6 +1,6 @@
 // What the routes say of a bad name or date in the path.
-import server/scenarios { anonymous, Reply }
-import ./scenes { admin, new_key, set_rating, set_share, with_server }
+import server/scenarios { anonymous, Reply, served_routes }
+import ./scenes { admin, new_key, report, SentJob, set_rating, set_share, with_server }
 
 with scenarios
 
@@ -59,5 +59,86 @@ test "the caller is checked ahead of the path, and a lookup still finds nothing"
 
     expect admin().get("/groups/CMS").status() == 404
     expect admin().delete("/sites/cern/ratings/2027-02-30").status() == 404
+  })
+}
+
+// The parts of a path that have a rule, each with a good value.
+table Part  | good: Str    | rule: Str {
+  group     | "atlas"      | name_rule
+  site      | "cern"       | name_rule
+  scheduler | "panda"      | name_rule
+  from      | "2027-01-01" | date_rule
+  month     | "2027-03"    | ""
+}
+
+// Another good value, which nothing has yet. It's different for each number.
+fn Part.unused(self, number: Int) -> Text {
+  match self {
+    :group | :site | :scheduler => "new-{number}"
+    :from | :month => @good.replace("2027", "{2100 + number}")
+  }
+}
+
+// Calls a route with a good body, `value` as one part of its path, and good values as the rest.
+fn call_with(method: Str, pattern: Str, tried: Part, value: Str) -> Reply {
+  var path = pattern.replace(":{tried}", value.percent_encode()).replace(":id", "j1")
+  for part in Part.all { path = path.replace(":{part}", part.good) }
+  expect not path.contains(":")  // A new kind of part needs a row in the table.
+
+  admin().call(method, path, match "{method} {pattern}" {
+    "PUT /groups/:group" => `{"share":10}`
+    "PUT /sites/:site/ratings/:from" => `{"speed":20}`
+    "POST /sites/:site/jobs" => `{"jobs":[]}`
+    else => ""
+  })
+}
+
+fn everything_shown() -> List<Text> {
+  ["/rankings", "/keys", "/sites", "/sites/cern", "/sites/cern/jobs/j1"].map(
+    path => admin().get(path).body
+  )
+}
+
+// A good value is spoiled by one of these, put anywhere in it.
+table Flaw | text: Str {
+  capital  | "A"
+  dot      | "."
+  space    | " "
+  percent  | "%"
+  accent   | "é"
+  too_long | "0000000000000000000000000000000000000000000000000000000000000000"
+}
+
+// This finds every route by itself, including any that's added later.
+test "a write that can create a thing says what's wrong with its name, and no other route finds it" (
+  flaw: Flaw,
+  at: u8,
+) {
+  set_time_limit(5m)
+  with_server(() => {
+    set_up()
+    expect report(admin(), "cern", [SentJob {}]).status() == 200
+
+    var tries = List<(Text, Text, Part, Reply)>()
+    before = everything_shown()
+    for (method, pattern) in served_routes() {
+      for part in Part.all.filter(part => pattern.split('/').has(":{part}")) {
+        cut = Int(at) % (part.good.size + 1)
+        spoiled = "{part.good[..cut]}{flaw.text}{part.good[cut..]}"
+        tries.push((method, pattern, part, call_with(method, pattern, part, spoiled)))
+      }
+    }
+
+    expect everything_shown() == before
+
+    for number, (method, pattern, part, refusal) in tries {
+      status = call_with(method, pattern, part, part.unused(number)).status()
+      expect status < 300 or status == 404
+      if method != "GET" and status < 300 {
+        expect_told(refusal, part.name, part.rule)
+      } else {
+        expect refusal.status() == 404
+      }
+    }
   })
 }
