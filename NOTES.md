@@ -43,6 +43,9 @@ SPEC.md is a brief, so the owner settled these. README.md has the formulas.
 
 - A name is 1 to 64 of a-z, 0-9, `-` and `_`. A job's id is 1 to 200 letters, digits and `-_.:#@`,
   doesn't begin with a dot, and is its site's own.
+- A bad name or date in a path is refused after the caller is checked, and before the body is. If a
+  rating's site and date are both bad, the site is named. A path that can't be read at all, as with
+  `%2F` or `..`, gets the router's own 400.
 - A share is 0 to 100 and a speed is 0.01 to 10,000, each with at most two decimal places.
 - There are at most 1,000 groups and 1,000 sites, and neither is ever removed. To retire a group,
   give it a share of 0: it then ranks last, and any usage throttles it to 0.

@@ -50,6 +50,9 @@ Every caller sends a bearer token. An admin may use any route, and issues the ot
 An error has a code and a message, and names the job at fault if there is one:
 `{"error": "no_rating", "message": "…", "field": "jobs[3]"}`.
 
+The routes that create a group, a rating or a scheduler's key answer a bad name or date in the path
+with 400 `bad_request`, and say what it must be. The other routes only look things up, and give 404.
+
 ## The arithmetic
 
 The common unit is one second of a core whose speed is 1. Amounts have two decimal places, and are

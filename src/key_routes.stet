@@ -5,6 +5,7 @@ import json { Json }
 import server/auth
 import server/http { Request, Response, Staff }
 import server/verbs { Verbs }
+import ./paths
 import ./state { ApiKey, database, Holder, State }
 import ./units { Name }
 
@@ -35,8 +36,8 @@ fn issue_leader_key(admin: Staff<Text>, request: Request, group: Name) -> Respon
   issue_key(admin, request, :leader(group))
 }
 
-fn issue_scheduler_key(admin: Staff<Text>, request: Request, scheduler: Name) -> Response {
-  issue_key(admin, request, :scheduler(scheduler))
+fn issue_scheduler_key(admin: Staff<Text>, request: Request, scheduler: Str) -> Response {
+  issue_key(admin, request, :scheduler(paths.new_name("scheduler", scheduler)))
 }
 
 fn is_known(state: State, holder: Holder) -> Bool {

@@ -25,6 +25,9 @@ test "creating something with a bad name says what a name must be" {
     expect_told(admin().post("/schedulers/PanDA/keys", ""), "scheduler", name_rule)
     expect_told(set_rating("CERN-PROD", "2027-01-01", "10"), "site", name_rule)
 
+    // The rule is written out twice, so see that a report words it the same way.
+    expect_told(report(admin(), "cern", [SentJob { group: "CMS" }]), "jobs[0].group", name_rule)
+
     rankings = admin().get("/rankings")
     expect rankings.int_at("groups.size") == 1 and rankings.text_at("groups.0.group") == "atlas"
     expect admin().get("/keys").int_at("keys.size") == 0

@@ -2,8 +2,9 @@
 import error
 import json { Json }
 import time { Date }
-import server/http { Request, Response, SignedIn, Staff }
+import server/http { Later, Request, Response, SignedIn, Staff }
 import server/verbs { Verbs }
+import ./paths
 import ./ratings { Rating, Ratings }
 import ./state { database }
 import ./units { Name, Speed }
@@ -42,13 +43,16 @@ data NewSpeed is Json { speed: Speed }
 fn put_rating(
   admin: Staff<Text>,
   request: Request,
-  site: Name,
-  from: Date,
-  new: NewSpeed,
+  site: Str,
+  from: Str,
+  new: Later<NewSpeed>,
 ) -> Response {
+  name = paths.new_name("site", site)
+  date = paths.new_date("from", from)
+  rating = Rating { from: date.day_number(), speed: new.read().speed }
   database.write(request, admin, (state, _) => {
-    ratings = state.rate_site(site, Rating { from: from.day_number(), speed: new.speed })
-    http.json_of(200, site_view(site, ratings))
+    ratings = state.rate_site(name, rating)
+    http.json_of(200, site_view(name, ratings))
   })
 }
 
