@@ -6,8 +6,12 @@ import ./main
 
 const admin_token = "a-long-token-for-the-admin"
 
-pub fn with_server(scene: fn()) {
-  scenarios.run(main.main, settings: ["ADMIN_TOKENS=root:{admin_token}", "CAPACITY=100"], scene)
+pub fn with_server(scene: fn()) { with_server_on([], scene) }
+
+// The same, on a disk that starts with these files.
+pub fn with_server_on(files: [(Str, [u8])], scene: fn()) {
+  settings = ["ADMIN_TOKENS=root:{admin_token}", "CAPACITY=100"]
+  scenarios.run(main.main, settings: settings, files: files, scene)
 }
 
 pub fn admin() -> TestClient {

@@ -1,0 +1,53 @@
+// Runs the server on data that was really saved by the release in which a core came with 2,000 MB.
+// It has the group atlas at a share of 40, the site cern at speed 10 from 2027-01-01, and the job
+// `old`. Don't save it again with a later build.
+import server/scenarios { kill, start }
+import ./scenes { admin, report, SentJob, set_rating, with_server_on }
+
+with scenarios
+
+const header: [u8] = embed "../test/earlier_data/state.0"
+const journal: [u8] = embed "../test/earlier_data/state.1"
+
+fn with_earlier_data(scene: fn()) {
+  with_server_on([("data/state.0", header), ("data/state.1", journal)], scene)
+}
+
+// With the id "old", this is the job in that data.
+fn two_gigabytes(id: Str) -> SentJob {
+  SentJob { id, cores: 1, memory_mb: 2048, started_at: "2027-01-02T00:00:00Z", seconds: 3600 }
+}
+
+// A job's billed cores and its total.
+fn billed(id: Str) -> (Int, Text) {
+  job = admin().get("/sites/cern/jobs/{id}")
+  (job.int_at("billed_cores"), job.text_at("total"))
+}
+
+fn january_total() -> Text {
+  admin().get("/groups/atlas/charges/2027-01").text_at("total")
+}
+
+test "an earlier job keeps its billed cores, and is still told from a different one" {
+  with_earlier_data(() => {
+    expect billed("old") == (2, "72000.00") and january_total() == "72000.00"
+    expect report(admin(), "cern", [two_gigabytes("old")]).body == `{"recorded":0,"repeated":1}`
+
+    smaller = report(admin(), "cern", [SentJob { ..two_gigabytes("old"), memory_mb: 2000 }])
+    expect smaller.status() == 409 and smaller.text_at("error") == "id_reused"
+
+    kill()
+    start([])
+    expect billed("old") == (2, "72000.00") and january_total() == "72000.00"
+  })
+}
+
+test "whatever fails, withdrawing an earlier job takes back just what it added, or nothing" {
+  set_time_limit(5m)
+  with_earlier_data(() => {
+    reply = simulate(() => admin().delete("/sites/cern/jobs/old"))
+    status = admin().get("/sites/cern/jobs/old").status()
+    expect status == 404 or (status == 200 and reply.end is not :status(204))
+    expect january_total() == if status == 404 { "0.00" } else { "72000.00" }
+  })
+}
