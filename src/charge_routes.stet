@@ -50,7 +50,7 @@ fn show_job(caller: SignedIn<Text>, request: Request, site: Name, id: Str) -> Jo
       memory_mb: job.memory_mb,
       started_at: Moment.from_seconds(job.start),
       seconds: job.seconds,
-      billed_cores: job.billed_cores(),
+      billed_cores: job.billed_cores,
       charges: bill.days.map(charge => charge_view(site, charge)),
       total: amount_text(bill.total),
     }

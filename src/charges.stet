@@ -27,12 +27,12 @@ pub fn bill_for(job: Job, ratings: Ratings) -> Bill {
   claim result.days.sum(charge => charge.core_seconds) == job.core_seconds()
   claim every charge in result.days {
     ratings.speed_on(charge.day) == charge.speed
-      and charge.amount == job.billed_cores() * job.seconds_on(charge.day) * charge.speed.units
+      and charge.amount == job.billed_cores * job.seconds_on(charge.day) * charge.speed.units
   }
 
   claim every i, charge in result.days {
     charge.day == job.first_day() + i
-      and charge.core_seconds == job.billed_cores() * job.seconds_on(charge.day)
+      and charge.core_seconds == job.billed_cores * job.seconds_on(charge.day)
   }
 
   claim before day_has_no_rating() { job.first_day() < ratings.first_day() }

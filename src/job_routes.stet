@@ -76,7 +76,7 @@ fn job_from(reported: ReportedJob, index: Int) -> Job {
   )
 
   ReportedJob { group, cores, memory_mb, seconds, .. } = reported
-  Job { group, cores, memory_mb, start, seconds }
+  Job(group, cores, memory_mb, start, seconds)
 }
 
 fn error_for(refusal: Refusal) -> error.Error {

@@ -18,6 +18,23 @@ test "a job is recorded once, however often it's sent" {
   })
 }
 
+test "a job that differs in anything isn't a repeat, even if it's billed the same" {
+  with_server(() => {
+    set_up_grid()
+    job = SentJob { cores: 1, memory_mb: 4000 }
+    expect report(admin(), "cern", [job]).int_at("recorded") == 1
+    for other in [
+      SentJob { ..job, group: "cms" },
+      SentJob { ..job, cores: 2 },
+      SentJob { ..job, memory_mb: 3999 },
+      SentJob { ..job, started_at: "2027-03-01T00:00:01Z" },
+      SentJob { ..job, seconds: 3599 },
+    ] {
+      expect report(admin(), "cern", [other]).text_at("error") == "id_reused"
+    }
+  })
+}
+
 test "one bad job refuses the whole report, and the reply says which" {
   with_server(() => {
     set_up_grid()

@@ -1,5 +1,5 @@
 fn job(start: Timestamp, seconds: Seconds, cores: Cores = 1, memory_mb: Megabytes = 0) -> Job {
-  Job { group: "atlas", cores, memory_mb, start, seconds }
+  Job("atlas", cores, memory_mb, start, seconds)
 }
 
 fn spread(job: Job) -> List<(Int, Int)> {
@@ -17,9 +17,9 @@ test "a job that starts or ends at midnight has no empty piece" {
 }
 
 test "memory is billed as the cores that it keeps others from using" {
-  expect job(0, 1, cores: 8, memory_mb: 16_000).billed_cores() == 8
-  expect job(0, 1, cores: 8, memory_mb: 16_001).billed_cores() == 9
-  expect job(0, 1, cores: 8, memory_mb: 0).billed_cores() == 8
+  expect job(0, 1, cores: 8, memory_mb: 16_000).billed_cores == 8
+  expect job(0, 1, cores: 8, memory_mb: 16_001).billed_cores == 9
+  expect job(0, 1, cores: 8, memory_mb: 0).billed_cores == 8
 }
 
 test "the largest job adds up" {

@@ -104,5 +104,5 @@ fn job_was_not_booked() -> never { panic("the job was booked") }
 
 // What a job that ran at `ran_at` adds to this group's use of this site on this day.
 pub spec fn part_of(job: Job, ran_at: Text, group: Text, site: Text, day: Int) -> Int {
-  if group == job.group and site == ran_at { job.billed_cores() * job.seconds_on(day) } else { 0 }
+  if group == job.group and site == ran_at { job.billed_cores * job.seconds_on(day) } else { 0 }
 }

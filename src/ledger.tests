@@ -4,7 +4,7 @@ import ./state { admin_role, State }
 const day_length = 86_400
 
 fn job(start: Int, seconds: Int) -> Job {
-  Job { group: "atlas", cores: 2, memory_mb: 0, start, seconds }
+  Job { group: "atlas", cores: 2, memory_mb: 0, start, seconds, billed_cores: 2 }
 }
 
 test "jobs add up day by day, across the end of a page" {

@@ -9,7 +9,10 @@ pub type Refusal = id_reused | unknown_group | not_finished | no_rating | too_mu
 // Why NOTES.md says that this report has to be refused, or none if it has to be accepted.
 pub spec fn refusal_due(state: State, site: Text, id: Text, job: Job, now: Int) -> Refusal? {
   if state.jobs.row((site, id)) is some(earlier) {
-    return if earlier == job { none } else { :id_reused }
+    is_same = (job.group, job.cores, job.memory_mb, job.start, job.seconds)
+      == (earlier.group, earlier.cores, earlier.memory_mb, earlier.start, earlier.seconds)
+
+    return if is_same { none } else { :id_reused }
   }
 
   if state.groups.row(job.group) is none { return :unknown_group }
@@ -30,7 +33,7 @@ pub fn record(edit state: State, site: Text, id: Text, job: Job, now: Int) -> Ou
 
   claim changes_only_job(state, old state, site, id)
   claim if succeeds and (old state).is_valid() { state.is_valid() }
-  claim if succeeds { state.jobs.row((site, id)) == job }
+  claim if succeeds and result is :recorded { state.jobs.row((site, id)) == job }
   claim if succeeds {
     (result is :repeated) == ((old state).jobs.row((site, id)) is not none)
   }
@@ -43,7 +46,7 @@ pub fn record(edit state: State, site: Text, id: Text, job: Job, now: Int) -> Ou
   }
 
   if state.jobs.get((site, id)) is some(earlier) {
-    if earlier != job { fail Refusal.id_reused }
+    if not job.repeats(earlier) { fail Refusal.id_reused }
     return :repeated
   }
 

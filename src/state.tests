@@ -54,7 +54,7 @@ test "there are at most 1,000 groups and 1,000 sites" {
 }
 
 fn an_hour() -> Job {
-  Job { group: "atlas", cores: 1, memory_mb: 0, start: 0, seconds: 3600 }
+  Job { group: "atlas", cores: 1, memory_mb: 0, start: 0, seconds: 3600, billed_cores: 1 }
 }
 
 fn add_job(edit state: State, site: Str) {
