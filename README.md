@@ -27,6 +27,9 @@ Promise a share, rate a site, report a job, and see where the group stands:
     api /rankings
     api /groups/atlas
 
+The server opens data from the release that billed a core for each 2,000 MB, and changes no charge.
+That release can't open the data afterward, so take a backup first if you may want to go back.
+
 ## Routes
 
 Every caller sends a bearer token. An admin may use any route, and issues the others' keys.
@@ -58,7 +61,11 @@ with 400 `bad_request`, and say what it must be. The other routes only look thin
 The common unit is one second of a core whose speed is 1. Amounts have two decimal places, and are
 sent as strings so that no JSON reader rounds them. Days are in UTC.
 
-- **Billed cores** are a job's cores, or its memory ÷ 2,000 MB rounded up, whichever is more.
+- **Billed cores** are a job's cores, or its memory ÷ 2,048 MB rounded up, whichever is more. They're
+  fixed when the job is accepted, whenever it ran.
+- **Earlier jobs,** which were accepted when a core came with 2,000 MB, keep the billed cores that
+  they had. Sending one again is still a repeat, a corrected rating reprices it at those cores, and
+  withdrawing it takes back just what it added. If it's sent again after that, it gets today's rule.
 - **A day's charge** is billed cores × the seconds run that day × the site's speed that day. It's
   never rounded.
 - **Faded usage** is yesterday's less `DAILY_FADE`, rounded down, plus today's charges.

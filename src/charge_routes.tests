@@ -29,6 +29,48 @@ test "each day of a long job is charged at that day's rating" {
   })
 }
 
+test "a core comes with 2,048 MB" {
+  with_server(() => {
+    set_up_grid()
+    for id, (cores, memory_mb, seconds, billed_cores, total) in [
+      (1, 2048, 3600, 1, "36000.00"),
+      (1, 2049, 3600, 2, "72000.00"),
+      (1, 0, 3600, 1, "36000.00"),
+      (8, 16_384, 3600, 8, "288000.00"),
+      (8, 16_385, 3600, 9, "324000.00"),
+      (1, 2_000_000_000, 1, 976_563, "9765630.00"),
+    ] {
+      sent = SentJob { id: "{id}", cores, memory_mb, started_at: "2027-01-02T00:00:00Z", seconds }
+      _ = report(admin(), "cern", [sent])
+      job = admin().get("/sites/cern/jobs/{id}")
+      expect job.int_at("billed_cores") == billed_cores and job.text_at("total") == total
+    }
+  })
+}
+
+test "a job with 2 GB a core is billed for just its cores on both sides of midnight" {
+  with_server(() => {
+    set_up_grid()
+    _ = set_rating("cern", "2027-01-03", "12.5")
+    sent = SentJob {
+      cores: 8,
+      memory_mb: 16_384,
+      started_at: "2027-01-02T23:00:00Z",
+      seconds: 7200,
+    }
+
+    _ = report(admin(), "cern", [sent])
+
+    job = admin().get("/sites/cern/jobs/j1")
+    for day, charge in ["288000.00", "360000.00"] {
+      expect job.int_at("charges.{day}.core_seconds") == 28_800
+      expect job.text_at("charges.{day}.charge") == charge
+    }
+
+    expect job.text_at("total") == "648000.00"
+  })
+}
+
 test "correcting a rating changes that site's charges and no other's" {
   with_server(() => {
     set_up_grid()

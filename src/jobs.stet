@@ -5,7 +5,7 @@ import ./units { Day }
 pub const seconds_per_day = 86_400
 
 // A job is billed for one core for each this much memory, if that's more than its own cores.
-const mb_per_core = 2000
+const mb_per_core = 2048
 
 pub type Cores = Int where 1 <= it <= 1_000_000
 pub type Megabytes = Int where 0 <= it <= 2_000_000_000
@@ -70,8 +70,11 @@ pub fn Job.first_day(self) -> Day { @start / seconds_per_day }
 
 // The fewest cores that cover both a job's own and its memory.
 pub fn cores_to_bill(cores: Cores, memory_mb: Megabytes) -> Cores {
-  claim result >= cores and result * mb_per_core >= memory_mb
-  claim result == cores or (result - 1) * mb_per_core < memory_mb
+  claim result >= cores and result * 2048 >= memory_mb
+  claim result == cores or (result - 1) * 2048 < memory_mb
+
+  // Nobody pays extra for asking for 2 GB a core.
+  claim if memory_mb <= cores * 2 * 1024 { result == cores }
 
   max(cores, memory_mb.ceil_div(mb_per_core))
 }

@@ -17,8 +17,8 @@ test "a job that starts or ends at midnight has no empty piece" {
 }
 
 test "memory is billed as the cores that it keeps others from using" {
-  expect job(0, 1, cores: 8, memory_mb: 16_000).billed_cores == 8
-  expect job(0, 1, cores: 8, memory_mb: 16_001).billed_cores == 9
+  expect job(0, 1, cores: 8, memory_mb: 16_384).billed_cores == 8
+  expect job(0, 1, cores: 8, memory_mb: 16_385).billed_cores == 9
   expect job(0, 1, cores: 8, memory_mb: 0).billed_cores == 8
 }
 

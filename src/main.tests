@@ -80,7 +80,7 @@ fn Model.charge(self, lab: Lab, job: ModelJob, day: Int) -> Int {
   seconds = min(job.end, (day + 1) * day_length) - max(job.start, day * day_length)
   if seconds <= 0 { return 0 }
   var cores = job.cores
-  while cores * 2000 < job.memory { cores += 1 }
+  while cores * 2048 < job.memory { cores += 1 }
   cores * seconds * @speed(lab, day)
 }
 
@@ -303,6 +303,17 @@ fn compare_with_model(grid: Grid, steps: [Step]) {
 test "the server agrees with a plain model" (grid: Grid, steps: Steps) with scenarios {
   set_time_limit(5m)
   compare_with_model(grid, steps)
+}
+
+test "the server agrees with a plain model where memory tips a job into another core"
+    with scenarios {
+  var steps = List<Step>()
+  for number, memory in [2000, 2001, 2048, 2049, 4096, 4097, 8192, 8193] {
+    work = Work { team: :atlas, cores: 1, memory, ended: 1, hour: 3, seconds: day_length }
+    steps.push(:run(:cern, number, work))
+  }
+
+  compare_with_model(usual_grid, steps)
 }
 
 // Generated histories are short, and their jobs seldom overlap. This one is long and crowded.

@@ -1,6 +1,7 @@
 // Runs the server on data that was really saved by the release in which a core came with 2,000 MB.
 // It has the group atlas at a share of 40, the site cern at speed 10 from 2027-01-01, and the job
 // `old`. Don't save it again with a later build.
+import tasks
 import server/scenarios { kill, start }
 import ./scenes { admin, report, SentJob, set_rating, with_server_on }
 
@@ -39,6 +40,47 @@ test "an earlier job keeps its billed cores, and is still told from a different 
     kill()
     start([])
     expect billed("old") == (2, "72000.00") and january_total() == "72000.00"
+  })
+}
+
+test "a job that's reported late gets the new rule, and shares a line with an earlier one" {
+  with_earlier_data(() => {
+    expect report(admin(), "cern", [two_gigabytes("new")]).int_at("recorded") == 1
+    for _ in 0..2 {
+      expect billed("old") == (2, "72000.00") and billed("new") == (1, "36000.00")
+      january = admin().get("/groups/atlas/charges/2027-01")
+      expect january.int_at("charges.size") == 1
+        and january.int_at("charges.0.core_seconds") == 10_800
+      expect january.text_at("charges.0.charge") == "108000.00" and january_total() == "108000.00"
+      kill()
+      start([])
+    }
+  })
+}
+
+test "an earlier job is repriced and withdrawn at its old billed cores, and resent at the new" {
+  with_earlier_data(() => {
+    _ = report(admin(), "cern", [two_gigabytes("new")])
+    _ = set_rating("cern", "2027-01-01", "20")
+    expect billed("old") == (2, "144000.00") and billed("new") == (1, "72000.00")
+
+    expect admin().delete("/sites/cern/jobs/old").status() == 204
+    expect january_total() == "72000.00"
+
+    expect report(admin(), "cern", [two_gigabytes("old")]).int_at("recorded") == 1
+    expect billed("old") == (1, "72000.00") and january_total() == "144000.00"
+  })
+}
+
+test "when an earlier job is withdrawn and resent at once, none of its old charge is left" {
+  with_earlier_data(() => {
+    replies = simulate(only: [], () => tasks.map_index(2, i => {
+      if i == 0 { return admin().delete("/sites/cern/jobs/old") }
+      report(admin(), "cern", [two_gigabytes("old")])
+    }))
+
+    expect replies[0].status() == 204
+    expect january_total() == ["0.00", "36000.00"][replies[1].int_at("recorded")]
   })
 }
 
