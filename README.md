@@ -87,12 +87,14 @@ Of every route, including any that's added later:
 - A write that changes ratings changes one site's, and nothing else.
 - Only an admin changes shares, ratings and keys.
 - Only a site's own key or an admin changes that site's jobs and usage.
+- A job is saved with the billed cores that today's rule gives, so with at most 2,048 MB a core it's
+  billed for just its cores. They never change while it's stored.
 
 Of the functions that the routes call:
 
 - **Jobs.** A job's piece for each day is just the time that it ran that day. The pieces sum exactly
   to its core-seconds, each is charged at its own day's rating, and those charges sum exactly to its
-  total.
+  total. An earlier job is read with the billed cores that 2,000 MB a core gives.
 - **Reports.** A well-formed job is accepted unless one of the reasons in NOTES.md applies, and then
   it's refused with that reason. Accepting it adds exactly its pieces to its own group and site.
   Accepting it again changes nothing, and withdrawing it takes exactly those pieces back.
@@ -124,8 +126,8 @@ or running out of time.
 
 The shares add up to at most 100%. There are at most 1,000 groups and 1,000 sites. No empty page of
 the ledger is saved, so a withdrawn job gives its memory back. As a backstop to the proofs, the
-ledger's grand total moves by just as much as the jobs' does, a rated day stays so, and the two
-rules on who may change what are checked too.
+ledger's grand total moves by just as much as the jobs' does, a rated day stays so, and the rule
+on billed cores and the two on who may change what are checked too.
 
 ## What's only tested
 
@@ -137,6 +139,8 @@ Tests also cover who may read what, and that no reply tells others what a site's
 another group or a scheduler where a group ran. Faded usage is shown to every key, so those tests
 keep it the same, and someone who watches it may still infer something. They cover that a report is
 saved whole or not at all, and that reports and withdrawals survive crashes, disk faults and races.
+Others run the server on data that the 2,000 MB release saved, and try a bad name or date in every
+route's path. That a refused request changes nothing is the store's doing, and is only tested.
 A script runs the built server with 1,000 groups, 1,000 sites and the largest report. Another fills
 its memory, and sees that each read still gives the same answer.
 

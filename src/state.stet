@@ -3,7 +3,7 @@ import error
 import json { Json }
 import server/saved_state { Tx }
 import server/store
-import ./jobs { Job }
+import ./jobs { cores_to_bill, Job }
 import ./ledger { Ledger, Page, part_of }
 import ./ratings { Rating, Ratings, RemoveError }
 import ./units { Day, Share, whole }
@@ -169,6 +169,15 @@ pub State is saved_state.Stored {
     kept_own_usage =
       tx.keeps_rule("only a site or an admin changes its usage", is_admin or own_usage)
     proved require kept_own_usage
+
+    billed_once = jobs.all_changes(before.jobs, (_, old_job, new_job) => {
+      job = new_job else return true
+      job.billed_cores == (old_job?.billed_cores else cores_to_bill(job.cores, job.memory_mb))
+    })
+
+    kept_billed_once =
+      tx.keeps_rule("a job keeps the billed cores that were due when it came", billed_once)
+    proved require kept_billed_once
 
     booked = ledger.pages.total_change(before.ledger.pages, page => page.total())
     reported = jobs.total_change(before.jobs, job => job.core_seconds())

@@ -84,3 +84,23 @@ test "the ledger adds up to the jobs" {
   expect broken_by(as_admin(), state => state.ledger.book("cern", an_hour())) == rule
   expect broken_by(as_admin(), state => state.jobs.insert(("cern", "j1"), an_hour())) == rule
 }
+
+test "a job keeps the billed cores that were due when it came" {
+  rule = "a job keeps the billed cores that were due when it came"
+
+  // 2,048 MB is one core now, and a job that's already stored may have two.
+  (stored, saved, expected) =
+    each<(Int?, Int, Str)>((none, 1, ""), (none, 2, rule), (some(2), 1, rule), (some(1), 2, rule))
+
+  var before = sample()
+  if stored is some(billed_cores) { put_job_billed(edit before, billed_cores) }
+  var after = copy before, tx = as_admin()
+  put_job_billed(edit after, saved)
+  saved_state.run_rules(before, after, edit tx)
+  expect (tx.broken_rule?.text() else "") == expected
+}
+
+// The job has no length, so the ledger needn't change with it.
+fn put_job_billed(edit state: State, billed_cores: Int) {
+  state.jobs.put(("cern", "j1"), Job { ..an_hour(), memory_mb: 2048, seconds: 0, billed_cores })
+}
