@@ -10,9 +10,10 @@ None. The owner's answers are under "Decided", below.
 2. A long job is spread over the days it ran, and those pieces sum exactly to its total.
 3. Correcting a site's rating changes only that site's charges.
 4. A job that was accepted is charged once, however often it's sent and whatever crashes.
-5. A group that keeps within its present share every day is never throttled.
+5. A group whose charges were, each day, within its present share of that day's capacity is never
+   throttled, however the grid grew or shrank.
 6. A group that stops now recovers on the day that it was told, no sooner and no later, if its past
-   charges, its share and the settings stay as they are.
+   charges, its share, the settings, the counts and the ratings stay as they are.
 7. The promised shares never add up to more than the whole grid.
 8. Each group's usage at each site on each day is just what the stored jobs ran there that day, and
    every day with usage has a rating.
@@ -21,6 +22,9 @@ None. The owner's answers are under "Decided", below.
 10. A stored job's billed cores never change, and withdrawing it takes back exactly what it added,
     whichever rule it came in under.
 11. A request that's refused changes nothing.
+12. What a site's delivery shows as charged for a day is exactly what the groups' statements show for
+    that site and day.
+13. A count of cores changes no charge and no faded usage, and never causes a job to be refused.
 
 ## Other rules
 
@@ -30,8 +34,11 @@ SPEC.md is a brief, so the owner settled these. README.md has the formulas.
 
 - A core comes with 2,048 MB. Jobs that were accepted when it came with 2,000 MB keep their billed
   cores. What counts is when a job is accepted, and not when it ran.
-- A share is a percentage of the capacity that the operator sets. So a group's throttle and recovery
-  date depend on nobody else's work, and a group that's alone on an idle grid can be throttled.
+- A share is a percentage of each day's capacity, which is what the sites' counts of cores offer, or
+  `CAPACITY` before the earliest count. So a group's throttle and recovery date depend on nobody
+  else's work, and a group that's alone on an idle grid can be throttled.
+- The allowance fades as usage does, from the earliest count on. A corrected rating moves the
+  capacity, and so everyone's allowance.
 - Ranks go by the six-digit priority and then by usage. An excess of under 0.001% needn't show, so a
   small group that's just over its allowance can rank above a large one that's at its own.
 - Each UTC day's piece of a job gets that day's rating, and only an admin corrects ratings.
@@ -60,6 +67,14 @@ SPEC.md is a brief, so the owner settled these. README.md has the formulas.
 - A job that's reported late has already faded from the days that it ran. One that's still running
   isn't known yet, so a recovery date leaves it out.
 - A rating may be dated in the future.
-- A new `CAPACITY` or `DAILY_FADE` applies at once, and a new fade applies to all of history.
+- A count is 0 to 1,000,000 cores, and is dated in 1970 or later. Its `PUT` gets 404 for an unknown or
+  badly named site, then 400 for its date, then 400 for its body, and then 422 `no_rating` if it's
+  dated before the site's first rating.
+- A count of 0 is a count: its site is no longer `uncounted`, and if it's the earliest, it ends the
+  days of `CAPACITY`.
+- A delivery's totals are those of the days that it lists, so they leave out days that are ahead. A
+  key that isn't the site's gets 403 for it, even if there's no such site.
+- A new `CAPACITY` applies at once, to all of the days before the earliest count. A new `DAILY_FADE`
+  applies at once, to all of history.
 - If the clock is set back, usage on days that are then ahead isn't counted until they come again.
 - Every key can see every group's faded usage, in the rankings.
