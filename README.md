@@ -39,6 +39,8 @@ Every caller sends a bearer token. An admin may use any route, and issues the ot
 | `PUT /groups/:group` | admin | Creates a group or changes its `share`, a percentage |
 | `PUT /sites/:site/ratings/:date` | admin | Adds or corrects the `speed` from that date. The first creates the site |
 | `DELETE /sites/:site/ratings/:date` | admin | Removes a misdated rating |
+| `PUT /sites/:site/cores/:date` | admin | Adds or corrects the count of `cores` that the site offers from that date, past or future, until its next count. A downtime is 0 |
+| `DELETE /sites/:site/cores/:date` | admin | Removes a count, even the first |
 | `POST /sites/:site/keys`, `/groups/:group/keys`, `/schedulers/:name/keys` | admin | Issues a key to a site, a group's leader or a scheduler. Its `token` is shown once |
 | `GET /keys`, `DELETE /keys/:id` | admin | Lists or revokes keys |
 | `POST /sites/:site/jobs` | that site | Reports up to 1,000 finished jobs, all or none. It's safe to send again |
@@ -47,14 +49,15 @@ Every caller sends a bearer token. An admin may use any route, and issues the ot
 | `GET /rankings` | any key | Each group's `rank`, `priority` and `throttle`, best first |
 | `GET /groups/:group` | its leader | Its standing, with `days_to_recover` and `recovers_on` if it stopped now |
 | `GET /groups/:group/charges/:month` | its leader | Its charges in a month such as 2027-01, by site and day |
-| `GET /sites`, `GET /sites/:site` | any key | The sites, and one's ratings |
+| `GET /sites`, `GET /sites/:site` | any key | The sites, and one's `ratings` and counts of `cores` |
 | `GET /healthz` | anyone | Whether the server is up |
 
 An error has a code and a message, and names the job at fault if there is one:
 `{"error": "no_rating", "message": "…", "field": "jobs[3]"}`.
 
 The routes that create a group, a rating or a scheduler's key answer a bad name or date in the path
-with 400 `bad_request`, and say what it must be. The other routes only look things up, and give 404.
+with 400 `bad_request`, and say what it must be. A count's `PUT` does that for its date, but looks up
+its site. The other routes only look things up, and give 404.
 
 ## The arithmetic
 

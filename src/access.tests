@@ -4,7 +4,8 @@ import server/request_search
 import server/scenarios { anonymous }
 import server/two_worlds
 import ./scenes {
-  admin, client_for, new_key, report, SentJob, set_rating, set_share, set_up_grid, with_server,
+  admin, client_for, new_key, report, SentJob, set_count, set_rating, set_share, set_up_grid,
+  with_server,
 }
 
 // A customer is a site and a group, both with its name.
@@ -12,6 +13,8 @@ fn set_up_customer(name: Str) -> Customer {
   expect set_share(name, "10").status() == 200
   for from in ["2027-01-01", "2027-02-01", "2027-02-15"] { _ = set_rating(name, from, "10") }
   expect admin().delete("/sites/{name}/ratings/2027-02-15").status() == 204
+  for from in ["2027-01-01", "2027-02-01", "2027-02-15"] { _ = set_count(name, from, 10) }
+  expect admin().delete("/sites/{name}/cores/2027-02-15").status() == 204
 
   (site, leader) = (new_key("sites/{name}"), new_key("groups/{name}"))
   expect report(site, name, [SentJob { id: "{name}-job", group: name }]).status() == 200
@@ -31,6 +34,7 @@ fn set_up_customer(name: Str) -> Customer {
       "/groups/:group/keys",
       "/sites/:site/keys",
       "/sites/:site/ratings/*",
+      "/sites/:site/cores/*",
       "/schedulers/*",
     ],
     refused: [(leader, "/sites/:site/jobs/*"), (site, "/groups/*")],

@@ -91,6 +91,7 @@ fn call_with(method: Str, pattern: Str, tried: Part, value: Str) -> Reply {
   admin().call(method, path, match "{method} {pattern}" {
     "PUT /groups/:group" => `{"share":10}`
     "PUT /sites/:site/ratings/:from" => `{"speed":20}`
+    "PUT /sites/:site/cores/:from" => `{"cores":100}`
     "POST /sites/:site/jobs" => `{"jobs":[]}`
     else => ""
   })

@@ -1,7 +1,7 @@
 // Helpers for the tests that run the real server on a simulated network, disk and clock. A scene
 // starts on 2027-03-01, just after 09:00 UTC.
 import json { Json }
-import server/scenarios { Reply, TestClient, as_user }
+import server/scenarios { Reply, TestClient, as_user, move_clock, start }
 import ./main
 
 const admin_token = "a-long-token-for-the-admin"
@@ -26,6 +26,10 @@ pub fn set_rating(site: Str, from: Str, speed: Str) -> Reply {
   admin().put("/sites/{site}/ratings/{from}", "\{\"speed\":{speed}}")
 }
 
+pub fn set_count(site: Str, from: Str, cores: Int) -> Reply {
+  admin().put("/sites/{site}/cores/{from}", "\{\"cores\":{cores}}")
+}
+
 pub fn client_for(name: Str, issued: Reply) -> TestClient {
   as_user(name).with_header("authorization", "Bearer {issued.text_at("token")}")
 }
@@ -38,6 +42,19 @@ pub fn set_up_grid() {
   for group in ["atlas", "cms"] { expect set_share(group, "40").status() == 200 }
   expect set_rating("cern", "2027-01-01", "10").status() == 200
   expect set_rating("ral", "2027-01-01", "4").status() == 200
+}
+
+// Runs a scene on 2027-01-07, with a CAPACITY of 1000. The groups atlas and cms have 40% each, and
+// since 2026-12-01 the speeds of cern and ral are 10 and 12.5.
+pub fn with_january_grid(scene: fn()) {
+  with_server(() => {
+    move_clock(24h * -53)
+    start(["CAPACITY=1000"])
+    for group in ["atlas", "cms"] { expect set_share(group, "40").status() == 200 }
+    expect set_rating("cern", "2026-12-01", "10").status() == 200
+    expect set_rating("ral", "2026-12-01", "12.5").status() == 200
+    scene()
+  })
 }
 
 pub data SentJob is Json {

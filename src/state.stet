@@ -3,6 +3,7 @@ import error
 import json { Json }
 import server/saved_state { Tx }
 import server/store
+import ./counts { Count, Counts }
 import ./jobs { cores_to_bill, Job }
 import ./ledger { Ledger, Page, part_of }
 import ./ratings { Rating, Ratings, RemoveError }
@@ -26,6 +27,7 @@ KeyIndexes is store.Indexes<Text, ApiKey> {
 pub type State {
   pub groups: store.Table<Text, Group> = store.Table(),
   pub sites: store.Table<Text, Ratings> = store.Table(),
+  pub counts: store.Table<Text, Counts> = store.Table(),
   pub keys: store.Table<Text, ApiKey, store.InMemory, KeyIndexes> = store.Table(),
 
   // By site and id. Rankings never read these, and there may be millions, so they're on disk.
@@ -66,8 +68,19 @@ pub spec fn State.work_is_chargeable(self) -> Bool {
   }
 }
 
+// So counted cores always have a speed.
+pub spec fn State.counts_are_rated(self) -> Bool {
+  every site: Text {
+    if @counts.row(site) is some(counts) {
+      every count in counts.entries { @is_rated(site, count.from) }
+    }
+  }
+}
+
 // A new server starts out valid, and the last lines of `rules` prove that every route keeps it so.
-pub spec fn State.is_valid(self) -> Bool { @ledger_matches_jobs() and @work_is_chargeable() }
+pub spec fn State.is_valid(self) -> Bool {
+  @ledger_matches_jobs() and @work_is_chargeable() and @counts_are_rated()
+}
 
 pub proof fn new_state_is_valid() { claim State {}.is_valid() }
 
@@ -139,6 +152,41 @@ pub fn State.remove_rating(edit self, site: Text, from: Day) {
   @sites.put(site, ratings)
 }
 
+pub fn State.counts_at(self, site: Text) -> Counts { @counts.get(site) else Counts() }
+
+// Whether the two differ in nothing but this site's counts.
+pub spec fn State.only_recounts(self, before: State, site: Text) -> Bool {
+  identical(self, State { ..before, counts: @counts })
+    and @counts.differs_only_at(before.counts, site)
+}
+
+// Adds or corrects one of a site's counts. Returns false if the site has no rating on that day.
+pub fn State.set_count(edit self, site: Text, count: Count) -> Bool {
+  claim @only_recounts(old self, site)
+  claim result == (old self).is_rated(site, count.from)
+  claim if result { @counts_at(site).entries.has(count) } else { identical(self, old self) }
+  claim if (old self).counts_are_rated() { @counts_are_rated() }
+
+  if @sites.get(site)?.speed_on(count.from) is none { return false }
+  var counts = @counts_at(site)
+  counts.set(count)
+  @counts.put(site, counts)
+  true
+}
+
+// Returns false if the site has no count with that date.
+pub fn State.remove_count(edit self, site: Text, from: Day) -> Bool {
+  claim @only_recounts(old self, site)
+  claim result == (old self).counts_at(site).entries.any(count => count.from == from)
+  claim @counts_at(site).entries.all(count => count.from != from)
+  claim if (old self).counts_are_rated() { @counts_are_rated() }
+
+  var counts = @counts_at(site)
+  if not counts.remove(from) { return false }
+  @counts.put(site, counts)
+  true
+}
+
 pub State is saved_state.Stored {
   // A key may be revoked while a request that it signed in is waiting for its turn.
   fn check_caller(self, user: saved_state.AppUser, _now: Moment) {
@@ -149,11 +197,12 @@ pub State is saved_state.Stored {
 
   fn rules(before: State, after: State, edit tx: Tx) {
     // A new table won't compile until it's listed here.
-    State { groups, sites, keys, jobs, ledger } = after
+    State { groups, sites, counts, keys, jobs, ledger } = after
     is_admin = tx.role >= admin_role
 
     only_admins = groups.all_changes(before.groups, (_, _, _) => is_admin)
       and sites.all_changes(before.sites, (_, _, _) => is_admin)
+      and counts.all_changes(before.counts, (_, _, _) => is_admin)
       and keys.all_changes(before.keys, (_, _, _) => is_admin)
 
     kept_only_admins = tx.keeps_rule("only an admin changes a group, a site or a key", only_admins)
@@ -215,6 +264,10 @@ pub State is saved_state.Stored {
       // A change to the ratings is to just one site's, and to nothing else.
       proved require identical(sites, before.sites)
         or any site: Text { after.only_rerates(before, site) }
+
+      // The same goes for the counts, so they change no charge and no faded usage.
+      proved require identical(counts, before.counts)
+        or any site: Text { after.only_recounts(before, site) }
     }
   }
 }

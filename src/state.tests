@@ -27,10 +27,13 @@ fn as_key(id: Str) -> Tx { saved_state.fake_tx(id, Moment.epoch()) }
 test "only an admin changes a group, a site or a key" {
   rule = "only an admin changes a group, a site or a key"
   faster = Rating { from: 0, speed: 11 }
+  count = Count { from: 0, cores: 1 }
   expect broken_by(as_admin(), state => state.groups.put("cms", Group { share: 40 })) == ""
   expect broken_by(as_key("k"), state => state.groups.put("cms", Group { share: 40 })) == rule
   expect broken_by(as_admin(), state => { _ = state.rate_site("cern", faster) }) == ""
   expect broken_by(as_key("k"), state => { _ = state.rate_site("cern", faster) }) == rule
+  expect broken_by(as_admin(), state => { _ = state.set_count("cern", count) }) == ""
+  expect broken_by(as_key("k"), state => { _ = state.set_count("cern", count) }) == rule
   expect broken_by(as_admin(), state => state.keys.remove("k")) == ""
   expect broken_by(as_key("k"), state => state.keys.remove("k")) == rule
 }
