@@ -12,7 +12,7 @@ turns the result into priorities and throttles.
 | Setting | Meaning |
 |-|-|
 | `ADMIN_TOKENS` | The admins, as `name:token` pairs with commas between. Required |
-| `CAPACITY` | The whole grid's speed: the sum over its sites of cores × rating. Required |
+| `CAPACITY` | The whole grid's speed, as cores × rating, on the days before the earliest count of cores. Required |
 | `DAILY_FADE` | The percentage of usage that's forgotten at each midnight. 10 by default |
 | `HOST`, `PORT`, `DATA` | Where it listens and keeps its data: 127.0.0.1, 8080 and `data` by default |
 
@@ -26,6 +26,14 @@ Promise a share, rate a site, report a job, and see where the group stands:
     api /sites/cern/jobs/j1
     api /rankings
     api /groups/atlas
+
+To let the capacity follow the sites, give each a count of its cores. **Date the first counts ahead,
+and check the sum before that day comes.** From the earliest count on, `CAPACITY` no longer applies,
+and a site with no count yet adds nothing. So see that `uncounted` is empty:
+
+    soon=$(date -u -d '+7 days' +%F)
+    api /sites/cern/cores/$soon -X PUT --json '{"cores": 80}'
+    api /capacity/$soon
 
 The server opens data from the release that billed a core for each 2,000 MB, and changes no charge.
 That release can't open the data afterward, so take a backup first if you may want to go back.
@@ -46,7 +54,8 @@ Every caller sends a bearer token. An admin may use any route, and issues the ot
 | `POST /sites/:site/jobs` | that site | Reports up to 1,000 finished jobs, all or none. It's safe to send again |
 | `GET /sites/:site/jobs/:id` | that site | A job, with its charge for each day |
 | `DELETE /sites/:site/jobs/:id` | that site | Withdraws a wrong report |
-| `GET /rankings` | any key | Each group's `rank`, `priority` and `throttle`, best first |
+| `GET /rankings` | any key | Each group's `rank`, `priority` and `throttle`, best first, and today's `capacity` |
+| `GET /capacity/:date` | any key | That day's `capacity`, and the sites that are `uncounted`: they have a rating, but no count yet |
 | `GET /groups/:group` | its leader | Its standing, with `days_to_recover` and `recovers_on` if it stopped now |
 | `GET /groups/:group/charges/:month` | its leader | Its charges in a month such as 2027-01, by site and day |
 | `GET /sites`, `GET /sites/:site` | any key | The sites, and one's `ratings` and counts of `cores` |
@@ -72,6 +81,8 @@ sent as strings so that no JSON reader rounds them. Days are in UTC.
 - **A day's charge** is billed cores × the seconds run that day × the site's speed that day. It's
   never rounded.
 - **Faded usage** is yesterday's less `DAILY_FADE`, rounded down, plus today's charges.
+- **A day's capacity** is `CAPACITY` before the earliest count at any site. From that day on, it's the
+  sum over the sites of that day's cores × that day's speed, but at least 1.
 - **The allowance** is the faded usage that a group would settle at by using just its share:
   share × `CAPACITY` × 86,400 ÷ `DAILY_FADE`, with both percentages as fractions.
 - **Priority** is 1,000,000 × allowance ÷ (allowance + faded usage), rounded up, or 0 with no share.

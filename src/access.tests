@@ -18,6 +18,7 @@ fn set_up_customer(name: Str) -> Customer {
 
   (site, leader) = (new_key("sites/{name}"), new_key("groups/{name}"))
   expect report(site, name, [SentJob { id: "{name}-job", group: name }]).status() == 200
+  expect leader.get("/capacity/2027-03-01").status() == 200
   expect leader.get("/groups/{name}/charges/2027-03").status() == 200
 
   issued = admin().post("/sites/{name}/keys", "")
@@ -45,10 +46,12 @@ fn set_up_customer(name: Str) -> Customer {
 test "each route keeps sites and groups apart" with scenarios {
   set_time_limit(5m)
 
-  // Every key may read the rankings and the ratings, and any site may run any group's jobs.
+  // Every key may read the rankings, the ratings and the capacity, and any site may run any
+  // group's jobs.
   access_test.run(with_server, set_up_customer, [
     :shared_reply("GET /rankings"),
     :shared_reply("GET /sites"),
+    :shared_reply("GET /capacity/:date"),
     :shared("GET /sites/:site"),
     :shared_input("POST /sites/:site/jobs", "group"),
   ])

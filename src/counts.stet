@@ -16,6 +16,19 @@ pub Counts is store.Row
 
 pub fn Counts.new() -> Counts { Counts {} }
 
+// Returns none for a day before the first count.
+pub fn Counts.cores_on(self, day: Day) -> CoreCount? {
+  claim (result is none) == @entries.all(count => count.from > day)
+  claim every count in @entries {
+    if count.from <= day and not @entries.any(other => count.from < other.from <= day) {
+      result == count.cores
+    }
+  }
+
+  begun = @entries.partition_point(count => count.from <= day)
+  if begun == 0 { none } else { @entries[begun - 1].cores }
+}
+
 // Adds a count, or corrects the one with the same date.
 pub fn Counts.set(edit self, count: Count) {
   claim every other: Count {

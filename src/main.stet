@@ -9,6 +9,7 @@ import server/http
 import server/saved_state
 import server/saved_state_disk
 import ./access
+import ./capacity_routes
 import ./charge_routes
 import ./group_routes
 import ./job_routes
@@ -24,6 +25,7 @@ fn add_routes(edit router: http.Router<Text>) {
   job_routes.add_routes(edit router)
   charge_routes.add_routes(edit router)
   standing_routes.add_routes(edit router)
+  capacity_routes.add_routes(edit router)
   key_routes.add_routes(edit router)
   router.health("/healthz", () => true)
 }

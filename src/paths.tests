@@ -71,6 +71,7 @@ table Part  | good: Str    | rule: Str {
   site      | "cern"       | name_rule
   scheduler | "panda"      | name_rule
   from      | "2027-01-01" | date_rule
+  date      | "2027-01-01" | date_rule
   month     | "2027-03"    | ""
 }
 
@@ -78,7 +79,7 @@ table Part  | good: Str    | rule: Str {
 fn Part.unused(self, number: Int) -> Text {
   match self {
     :group | :site | :scheduler => "new-{number}"
-    :from | :month => @good.replace("2027", "{2100 + number}")
+    :from | :date | :month => @good.replace("2027", "{2100 + number}")
   }
 }
 

@@ -6,7 +6,7 @@ import ./units { Amount, Percent, Share, whole }
 
 const max_capacity = 1_000_000_000_000
 
-// The units that the whole grid delivers in a second, which is the sum of its cores' speeds.
+// The units that the whole grid delivers in a second, until the earliest count of a site's cores.
 pub type Capacity = Int where 1 <= it <= max_capacity
 
 pub data Policy { capacity: Capacity, fade: Fade }

@@ -7,6 +7,7 @@ import time { Date }
 import server/http { Request, SignedIn }
 import server/verbs { Verbs }
 import ./access
+import ./capacity
 import ./policy { Policy }
 import ./ranking { Account }
 import ./state { database, State }
@@ -51,7 +52,7 @@ fn account_of(state: State, group: Text, today: Date, grid: Policy) -> Account {
 }
 
 data RankView { rank: Int, standing: Flat<Standing> }
-data RankingsView is Json { date: Date, groups: List<RankView> }
+data RankingsView is Json { date: Date, capacity: Text, groups: List<RankView> }
 
 fn show_rankings(_: SignedIn<Text>, request: Request) -> RankingsView {
   (grid, today) = (settings.Given<Policy>.get(), time.date(Clock.now()))
@@ -61,7 +62,8 @@ fn show_rankings(_: SignedIn<Text>, request: Request) -> RankingsView {
       RankView { rank: place.rank, standing: Flat(standing(place.account, grid)) }
     })
 
-    RankingsView { date: today, groups }
+    offered = capacity.grid_of(state, grid).capacity_on(today.day_number())
+    RankingsView { date: today, capacity: amount_text(offered), groups }
   })
 }
 
