@@ -1,8 +1,13 @@
+import ./policy { Policy }
+
 // Each percent of this grid has an allowance of 864,000 hundredths.
 const grid = Policy { capacity: 1, fade: 10 }
 
 fn order(accounts: [(Str, Share, Amount)]) -> Text {
-  places = rank(accounts.map(((group, share, usage)) => Account { group, share, usage }), grid)
+  places = rank(accounts.map(((group, share, usage)) => {
+    Account { group, share, usage, allowance: grid.allowance(share) }
+  }))
+
   places.map(place => "{place.rank}:{place.account.group}").join(" ")
 }
 

@@ -35,20 +35,25 @@ data Standing {
 
 Standing is Json { writes_null = true }
 
-fn standing(account: Account, grid: Policy) -> Standing {
+fn standing(account: Account) -> Standing {
   Standing {
     group: account.group,
     share: account.share,
     faded_usage: amount_text(account.usage),
-    allowance: amount_text(grid.allowance(account.share)),
-    priority: account.priority(grid),
-    throttle: throttle.cap(account, grid),
+    allowance: amount_text(account.allowance),
+    priority: account.priority(),
+    throttle: throttle.cap(account),
   }
 }
 
 fn account_of(state: State, group: Text, today: Date, grid: Policy) -> Account {
   share = error.found(state.groups.get(group)).share
-  Account { group, share, usage: usage.faded_usage(state, group, today.day_number(), grid.fade) }
+  Account {
+    group,
+    share,
+    usage: usage.faded_usage(state, group, today.day_number(), grid.fade),
+    allowance: grid.allowance(share),
+  }
 }
 
 data RankView { rank: Int, standing: Flat<Standing> }
@@ -58,8 +63,8 @@ fn show_rankings(_: SignedIn<Text>, request: Request) -> RankingsView {
   (grid, today) = (settings.Given<Policy>.get(), time.date(Clock.now()))
   database.read(request, state => {
     accounts = state.groups.all().keys().map(group => account_of(state, group, today, grid))
-    groups = ranking.rank(accounts, grid).map(place => {
-      RankView { rank: place.rank, standing: Flat(standing(place.account, grid)) }
+    groups = ranking.rank(accounts).map(place => {
+      RankView { rank: place.rank, standing: Flat(standing(place.account)) }
     })
 
     offered = capacity.grid_of(state, grid).capacity_on(today.day_number())
@@ -79,7 +84,7 @@ fn show_group(caller: SignedIn<Text>, request: Request, group: Name) -> GroupVie
     recovery = today.plus_days(days) else panic("any usage fades within 2,000 years")
     GroupView {
       date: today,
-      standing: Flat(standing(account, grid)),
+      standing: Flat(standing(account)),
       days_to_recover: days,
       recovers_on: if days == 0 { none } else { recovery },
     }

@@ -6,8 +6,8 @@ import ./units { Amount, Share }
 
 // The most of the grid that schedulers should let the group occupy, or none if it isn't throttled.
 // At twice its allowance, a group gets half of its share.
-pub fn cap(account: Account, policy: Policy) -> Share? {
-  claim (result is none) == (account.usage <= policy.allowance(account.share))
+pub fn cap(account: Account) -> Share? {
+  claim (result is none) == (account.usage <= account.allowance)
 
   // A throttle gives no more than the share, and never shuts out a group that has one.
   claim if result is some(percent) {
@@ -17,24 +17,23 @@ pub fn cap(account: Account, policy: Policy) -> Share? {
   // It's share * allowance / usage, rounded up.
   claim if result is some(percent) {
     (percent.units - 1) * account.usage
-      < account.share.units * policy.allowance(account.share)
+      < account.share.units * account.allowance
       <= percent.units * account.usage
   }
 
-  allowance = policy.allowance(account.share)
-  if account.usage <= allowance { return none }
-  withheld = i128(account.share.units) * (account.usage - allowance) / account.usage
+  if account.usage <= account.allowance { return none }
+  withheld = i128(account.share.units) * (account.usage - account.allowance) / account.usage
   Share.units(account.share.units - Int(withheld))
 }
 
 // How many midnights it would take for the throttle to lift, if the group stopped now.
 pub fn days_to_recover(account: Account, policy: Policy) -> Int {
-  claim left_after(account.usage, policy.fade, result) <= policy.allowance(account.share)
+  claim left_after(account.usage, policy.fade, result) <= account.allowance
   claim every days in 0..result {
-    left_after(account.usage, policy.fade, days) > policy.allowance(account.share)
+    left_after(account.usage, policy.fade, days) > account.allowance
   }
 
-  fading.days_to_fade(account.usage, policy.allowance(account.share), policy.fade)
+  fading.days_to_fade(account.usage, account.allowance, policy.fade)
 }
 
 // `daily` is all of the group's charges, day by day.
@@ -44,13 +43,14 @@ pub proof fn keeping_to_a_share_is_never_throttled(
   policy: Policy,
 ) {
   require account.usage == faded_sum(daily, policy.fade)
+  require account.allowance == policy.allowance(account.share)
 
   // A day of the whole grid is capacity * 86,400 units, and both sides are in hundredths.
   require every charged in daily {
     charged * 10_000 <= policy.capacity * 86_400 * 100 * account.share.units
   }
 
-  claim cap(account, policy) is none
+  claim cap(account) is none
 
   faded_sum_is_bounded(daily, policy.fade, policy.daily_share(account.share))
 }

@@ -1,7 +1,9 @@
 // A share of 50% has an allowance of 43,200,000 hundredths here.
 const grid = Policy { capacity: 1, fade: 10 }
 
-fn cap_at(share: Share, usage: Amount) -> Share? { cap(Account { group: "g", share, usage }, grid) }
+fn cap_at(share: Share, usage: Amount) -> Share? {
+  cap(Account { group: "g", share, usage, allowance: grid.allowance(share) })
+}
 
 test "a throttle starts just over the allowance, and tightens with usage" {
   expect cap_at(50, 43_200_000) is none
@@ -17,6 +19,12 @@ test "a group with no share is stopped by any usage" {
 // The proofs don't rule out an overflow. 2^100 is more than 1,000 full sites could ever charge.
 test "the largest usage has a priority and a throttle, at the largest allowance" {
   largest = Policy { capacity: 1_000_000_000_000, fade: 0.01 }
-  account = Account { group: "g", share: 100, usage: i128(1) << 100 }
-  expect account.priority(largest) == 1 and cap(account, largest) == 0.01
+  account = Account {
+    group: "g",
+    share: 100,
+    usage: i128(1) << 100,
+    allowance: largest.allowance(100),
+  }
+
+  expect account.priority() == 1 and cap(account) == 0.01
 }
