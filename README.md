@@ -83,12 +83,16 @@ sent as strings so that no JSON reader rounds them. Days are in UTC.
 - **Faded usage** is yesterday's less `DAILY_FADE`, rounded down, plus today's charges.
 - **A day's capacity** is `CAPACITY` before the earliest count at any site. From that day on, it's the
   sum over the sites of that day's cores × that day's speed, but at least 1.
-- **The allowance** is the faded usage that a group would settle at by using just its share:
-  share × `CAPACITY` × 86,400 ÷ `DAILY_FADE`, with both percentages as fractions.
+- **The allowance** is the faded usage that a group would have by using just its present share every
+  day. Before the earliest count, it's share × `CAPACITY` × 86,400 ÷ `DAILY_FADE`, with both
+  percentages as fractions. From that day on, it's yesterday's less `DAILY_FADE`, rounded down, plus
+  share × that day's capacity × 86,400, rounded down. Today counts in full.
 - **Priority** is 1,000,000 × allowance ÷ (allowance + faded usage), rounded up, or 0 with no share.
 - **Rank** goes by priority, and then by less faded usage. Groups that still tie share a rank.
 - **The throttle** is null within the allowance. Over it, it's the percentage of the grid that
   schedulers should hold the group to: share × allowance ÷ faded usage, rounded up.
+- **`days_to_recover`** is the fewest midnights after which a group that stops now is within that
+  day's allowance. It takes in the counts and ratings that are dated ahead.
 
 ## What's proved
 

@@ -13,8 +13,11 @@ fn set_up_customer(name: Str) -> Customer {
   expect set_share(name, "10").status() == 200
   for from in ["2027-01-01", "2027-02-01", "2027-02-15"] { _ = set_rating(name, from, "10") }
   expect admin().delete("/sites/{name}/ratings/2027-02-15").status() == 204
-  for from in ["2027-01-01", "2027-02-01", "2027-02-15"] { _ = set_count(name, from, 10) }
-  expect admin().delete("/sites/{name}/cores/2027-02-15").status() == 204
+
+  // A count that's in force moves everyone's allowance, as it should. These are dated ahead, so the
+  // test can still insist that nothing else in a group's standing depends on another customer.
+  for from in ["2030-01-01", "2030-02-01", "2030-02-15"] { _ = set_count(name, from, 10) }
+  expect admin().delete("/sites/{name}/cores/2030-02-15").status() == 204
 
   (site, leader) = (new_key("sites/{name}"), new_key("groups/{name}"))
   expect report(site, name, [SentJob { id: "{name}-job", group: name }]).status() == 200

@@ -27,14 +27,17 @@ pub spec fn capacity_on(state: State, policy: Policy, day: Day) -> Int {
   if is_counted(state, day) { max(total_offer(state, day), 100) } else { policy.capacity * 100 }
 }
 
+pub spec fn describes(grid: Grid, state: State) -> Bool {
+  every day: Day {
+    grid.capacity_on(day) == capacity_on(state, grid.policy, day)
+      and grid.is_counted(day) == is_counted(state, day)
+  }
+}
+
 // A forecast may look centuries ahead, so this doesn't add up every site for every day. It only
 // visits the days on which a site's offer may change.
 pub fn grid_of(state: State, policy: Policy) -> Grid {
-  claim result.policy == policy
-  claim every day: Day {
-    result.capacity_on(day) == capacity_on(state, policy, day)
-      and result.is_counted(day) == is_counted(state, day)
-  }
+  claim result.policy == policy and describes(result, state)
 
   var changes = Map<Day, Int>()
   for (site, counts) in state.counts.all().to_list() {

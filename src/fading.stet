@@ -15,7 +15,7 @@ pub spec fn faded_sum(daily: [Amount], fade: Fade) -> Int {
   left_overnight(faded_sum(daily[..daily.size - 1], fade), fade) + last
 }
 
-fn overnight(usage: Amount, fade: Fade) -> Amount {
+pub fn overnight(usage: Amount, fade: Fade) -> Amount {
   claim result == left_overnight(usage, fade)
 
   // Nothing is held against a group forever.
@@ -36,23 +36,6 @@ pub fn faded(daily: [Amount], fade: Fade) -> Amount {
 // What's left of `usage` after some days with no new charges.
 pub spec fn left_after(usage: Int, fade: Fade, days: Int) -> Int {
   if days <= 0 { usage } else { left_overnight(left_after(usage, fade, days - 1), fade) }
-}
-
-// The fewest days with no new charges that bring `usage` down to `limit`.
-pub fn days_to_fade(usage: Amount, limit: Amount, fade: Fade) -> Int {
-  claim result >= 0 and left_after(usage, fade, result) <= limit
-  claim every days in 0..result { left_after(usage, fade, days) > limit }
-  claim terminates
-
-  var left = usage, days = 0
-  while left > limit {
-    decreases left
-
-    left = overnight(left, fade)
-    days += 1
-  }
-
-  days
 }
 
 // A forecast by `left_after` is just what `faded` will give once those days have passed.

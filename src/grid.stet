@@ -1,6 +1,9 @@
-// The whole grid's capacity on each day, past and future.
+// The whole grid's capacity on each day, past and future, and the allowance that a share of it
+// earns.
+import ./fading { left_overnight }
+import ./jobs { seconds_per_day }
 import ./policy { Policy }
-import ./units { Amount, Day }
+import ./units { Amount, Day, Share, whole }
 
 // From this day until the next step, the sites offer this many hundredths of a unit each second.
 pub data Step { from: Day, offered: Int }
@@ -39,4 +42,47 @@ pub fn Grid.capacity_on(self, day: Int) -> Amount {
   claim result >= 100
 
   max(@offered_on(day) else @policy.capacity * 100, 100)
+}
+
+// The allowance as README.md defines it.
+pub spec fn Grid.allowance_on(self, share: Share, day: Int) -> Int {
+  decreases day - (@steps.first()?.from else 0) + 1
+
+  claim result >= 0 and (result == 0) == (share == 0)
+
+  if not @is_counted(day) { return @policy.allowance(share) }
+  left_overnight(@allowance_on(share, day - 1), @policy.fade)
+    + share.units * @capacity_on(day) * 86_400 / 10_000
+}
+
+pub fn Grid.allowance(self, share: Share, today: Day) -> Amount {
+  claim result == @allowance_on(share, today)
+
+  var allowance = @policy.allowance(share)
+  first = @steps.first() else return allowance
+  for day in first.from..today + 1 {
+    invariant allowance == @allowance_on(share, day - 1)
+
+    allowance = @next_allowance(allowance, share, day)
+  }
+
+  allowance
+}
+
+// The allowance on `day`, given that of the day before. This suits the days before the earliest
+// count too, since on those the fade takes away just what the share adds.
+pub fn Grid.next_allowance(self, previous: Amount, share: Share, day: Int) -> Amount {
+  claim if previous == @allowance_on(share, day - 1) { result == @allowance_on(share, day) }
+
+  earned = @capacity_on(day) * seconds_per_day * i128(share.units) / whole
+  fading.overnight(previous, @policy.fade) + earned
+}
+
+pub proof fn a_larger_share_has_no_less(grid: Grid, larger: Share, smaller: Share, day: Int) {
+  require larger >= smaller
+  decreases day - (grid.steps.first()?.from else 0) + 1
+
+  claim grid.allowance_on(larger, day) >= grid.allowance_on(smaller, day)
+
+  if grid.is_counted(day) { a_larger_share_has_no_less(grid, larger, smaller, day - 1) }
 }

@@ -21,12 +21,13 @@ pub fn from_settings() -> Policy {
 }
 
 // What a share of the grid delivers in a day.
-pub fn Policy.daily_share(self, share: Share) -> Amount {
+fn Policy.daily_share(self, share: Share) -> Amount {
   grid_day = i128(@capacity) * seconds_per_day * 100
   grid_day * i128(share.units) / whole
 }
 
-// The faded usage that a group would settle at if it used exactly its share every day.
+// The faded usage that a group would settle at if it used exactly its share every day. It's
+// the allowance until the earliest count.
 pub fn Policy.allowance(self, share: Share) -> Amount {
   // The share of a day of the whole grid, over the daily fade, in hundredths and rounded down.
   claim result == @capacity * 86_400 * 100 * share.units / @fade.units

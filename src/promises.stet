@@ -2,8 +2,9 @@
 // faded usage that the routes show. Nothing here runs.
 part of usage
 
+import ./capacity
 import ./fading { left_after }
-import ./policy { Policy }
+import ./grid { Grid }
 import ./units { Share }
 
 // A group's total for any day moves by just as much as its charge at the corrected site does.
@@ -86,19 +87,23 @@ pub proof fn keeping_to_a_share_stays_within_the_allowance(
   group: Text,
   share: Share,
   today: Day,
-  policy: Policy,
+  grid: Grid,
 ) {
-  // A day of the whole grid is capacity * 86,400 units, and both sides are in hundredths.
+  require capacity.describes(grid, state)
+
+  // A day of the whole grid is its capacity * 86,400, and both sides are in hundredths.
   require every day: Day {
-    day_total(state, group, day) * 10_000 <= policy.capacity * 86_400 * 100 * share.units
+    day > today
+      or day_total(state, group, day) * 10_000
+        <= capacity.capacity_on(state, grid.policy, day) * 86_400 * share.units
   }
 
   decreases today - earliest_day
 
-  claim usage_on(state, group, today, policy.fade) <= policy.allowance(share)
+  claim usage_on(state, group, today, grid.policy.fade) <= grid.allowance_on(share, today)
 
   if today > earliest_day {
-    keeping_to_a_share_stays_within_the_allowance(state, group, share, today - 1, policy)
+    keeping_to_a_share_stays_within_the_allowance(state, group, share, today - 1, grid)
   }
 }
 

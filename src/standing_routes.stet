@@ -8,6 +8,7 @@ import server/http { Request, SignedIn }
 import server/verbs { Verbs }
 import ./access
 import ./capacity
+import ./grid { Grid }
 import ./policy { Policy }
 import ./ranking { Account }
 import ./state { database, State }
@@ -46,13 +47,13 @@ fn standing(account: Account) -> Standing {
   }
 }
 
-fn account_of(state: State, group: Text, today: Date, grid: Policy) -> Account {
+fn account_of(state: State, group: Text, today: Date, grid: Grid) -> Account {
   share = error.found(state.groups.get(group)).share
   Account {
     group,
     share,
-    usage: usage.faded_usage(state, group, today.day_number(), grid.fade),
-    allowance: grid.allowance(share),
+    usage: usage.faded_usage(state, group, today.day_number(), grid.policy.fade),
+    allowance: grid.allowance(share, today.day_number()),
   }
 }
 
@@ -60,14 +61,15 @@ data RankView { rank: Int, standing: Flat<Standing> }
 data RankingsView is Json { date: Date, capacity: Text, groups: List<RankView> }
 
 fn show_rankings(_: SignedIn<Text>, request: Request) -> RankingsView {
-  (grid, today) = (settings.Given<Policy>.get(), time.date(Clock.now()))
+  (policy, today) = (settings.Given<Policy>.get(), time.date(Clock.now()))
   database.read(request, state => {
+    grid = capacity.grid_of(state, policy)
     accounts = state.groups.all().keys().map(group => account_of(state, group, today, grid))
     groups = ranking.rank(accounts).map(place => {
       RankView { rank: place.rank, standing: Flat(standing(place.account)) }
     })
 
-    offered = capacity.grid_of(state, grid).capacity_on(today.day_number())
+    offered = grid.capacity_on(today.day_number())
     RankingsView { date: today, capacity: amount_text(offered), groups }
   })
 }
@@ -76,11 +78,12 @@ data GroupView { date: Date, standing: Flat<Standing>, days_to_recover: Int, rec
 GroupView is Json { writes_null = true }
 
 fn show_group(caller: SignedIn<Text>, request: Request, group: Name) -> GroupView {
-  (grid, today) = (settings.Given<Policy>.get(), time.date(Clock.now()))
+  (policy, today) = (settings.Given<Policy>.get(), time.date(Clock.now()))
   database.read(request, state => {
     access.check_leader(state, caller, group)
+    grid = capacity.grid_of(state, policy)
     account = account_of(state, group, today, grid)
-    days = throttle.days_to_recover(account, grid)
+    days = throttle.days_to_recover(account, grid, today.day_number())
     recovery = today.plus_days(days) else panic("any usage fades within 2,000 years")
     GroupView {
       date: today,

@@ -1,5 +1,8 @@
-import server/scenarios { day, kill, move_clock, start }
-import ./scenes { admin, new_key, report, SentJob, set_rating, set_up_grid, with_server }
+import server/scenarios { day, kill, move_clock, Reply, start }
+import ./scenes {
+  admin, new_key, report, SentJob, set_count, set_rating, set_share, set_up_grid, with_january_grid,
+  with_server,
+}
 
 with scenarios
 
@@ -101,5 +104,133 @@ test "a group that stops recovers on the day it was told, whatever the others do
     recovered = leader.get("/groups/atlas")
     expect recovered.text_at("date") == "2027-03-08" and recovered.json_at("throttle") == "null"
     expect recovered.int_at("days_to_recover") == 0 and recovered.json_at("recovers_on") == "null"
+  })
+}
+
+fn atlas() -> Reply { admin().get("/groups/atlas") }
+
+fn allowance_of(group: Str) -> Text { admin().get("/groups/{group}").text_at("allowance") }
+
+fn atlas_ran(cores: Int, from: Str, days: Int) {
+  job = SentJob { cores, started_at: "{from}T00:00:00Z", seconds: days * 86_400 }
+  expect report(admin(), "cern", [job]).status() == 200
+}
+
+fn recovery() -> (Int, Text) {
+  (atlas().int_at("days_to_recover"), atlas().text_at("recovers_on"))
+}
+
+test "the allowance only moves once the capacity does, and then day by day" {
+  with_january_grid(() => {
+    expect allowance_of("atlas") == "345600000.00"
+    _ = set_count("cern", "2027-01-01", 100)
+    expect allowance_of("atlas") == "345600000.00"
+
+    _ = set_count("ral", "2027-01-06", 80)
+    for _ in 0..2 {
+      rankings = admin().get("/rankings")
+      expect rankings.text_at("capacity") == "2000.00"
+      for at in 0..2 {
+        expect rankings.text_at("groups.{at}.allowance") == "411264000.00"
+      }
+
+      kill()
+      start([])
+    }
+  })
+}
+
+test "halving the grid doesn't throttle a group that always used just its share" {
+  with_january_grid(() => {
+    _ = set_count("cern", "2026-12-01", 100)
+    _ = set_count("cern", "2027-01-07", 50)
+    atlas_ran(40, "2026-12-01", 37)
+    expect usage_of("atlas") == "304733489.90" and allowance_of("atlas") == "328320000.00"
+    expect atlas().int_at("priority") == 518_630 and atlas().json_at("throttle") == "null"
+  })
+}
+
+test "cores that are dated ahead bring a recovery forward" {
+  with_january_grid(() => {
+    _ = set_count("cern", "2027-01-01", 100)
+    atlas_ran(800, "2027-01-06", 1)
+    expect usage_of("atlas") == "622080000.00" and atlas().json_at("throttle") == "22.23"
+    expect recovery() == (6, "2027-01-13")
+
+    _ = set_count("ral", "2027-01-08", 80)
+    expect allowance_of("atlas") == "345600000.00" and atlas().json_at("throttle") == "22.23"
+    expect recovery() == (4, "2027-01-11")
+
+    move_clock(day * 3)
+    expect allowance_of("atlas") == "439257600.00" and atlas().json_at("throttle") == "38.75"
+    move_clock(day)
+    expect allowance_of("atlas") == "464451840.00" and atlas().json_at("throttle") == "null"
+  })
+}
+
+test "a downtime that's dated ahead puts a recovery off" {
+  with_january_grid(() => {
+    _ = set_count("cern", "2027-01-01", 100)
+    atlas_ran(800, "2027-01-06", 1)
+    _ = set_count("cern", "2027-01-08", 0)
+    _ = set_count("cern", "2027-01-12", 100)
+    expect admin().get("/capacity/2027-01-08").text_at("capacity") == "1.00"
+    expect recovery() == (9, "2027-01-16")
+
+    move_clock(day * 8)
+    expect atlas().json_at("throttle") != "null"
+    move_clock(day)
+    expect atlas().json_at("throttle") == "null"
+  })
+}
+
+test "a forecast takes in a first count and a rating that are both still ahead" {
+  with_january_grid(() => {
+    atlas_ran(800, "2027-01-06", 1)
+    _ = set_count("cern", "2027-01-09", 100)
+    expect recovery() == (6, "2027-01-13")
+    _ = set_rating("cern", "2027-01-10", "50")
+    expect recovery() == (3, "2027-01-10")
+  })
+}
+
+test "a corrected rating moves the allowance of a group that never ran at that site" {
+  with_january_grid(() => {
+    _ = set_count("cern", "2027-01-06", 100)
+    _ = set_count("ral", "2027-01-06", 80)
+    atlas_ran(500, "2027-01-06", 1)
+    expect usage_of("atlas") == "388800000.00" and allowance_of("atlas") == "411264000.00"
+    expect atlas().json_at("throttle") == "null"
+    statement = admin().get("/groups/atlas/charges/2027-01").body
+
+    _ = set_rating("ral", "2026-12-01", "5")
+    expect admin().get("/groups/atlas/charges/2027-01").body == statement
+    expect usage_of("atlas") == "388800000.00" and allowance_of("atlas") == "371865600.00"
+    expect admin().get("/rankings").text_at("capacity") == "1400.00"
+    expect atlas().json_at("throttle") == "38.26" and recovery() == (1, "2027-01-08")
+  })
+}
+
+test "the allowance is rounded down each day, and is as it was once the count is removed" {
+  with_january_grid(() => {
+    _ = set_share("dune", "0.07")
+    _ = set_rating("ral", "2026-12-01", "12.51")
+    expect allowance_of("dune") == "604800.00"
+
+    _ = set_count("ral", "2027-01-05", 7)
+    expect admin().get("/rankings").text_at("capacity") == "87.57"
+    expect allowance_of("dune") == "455251.97"
+
+    expect admin().delete("/sites/ral/cores/2027-01-05").status() == 204
+    expect allowance_of("dune") == "604800.00"
+    expect admin().delete("/sites/ral/cores/2027-01-05").status() == 404
+  })
+}
+
+test "a site that's counted as down still has its jobs accepted and charged" {
+  with_january_grid(() => {
+    _ = set_count("cern", "2027-01-01", 0)
+    atlas_ran(500, "2027-01-06", 1)
+    expect usage_of("atlas") == "388800000.00"
   })
 }

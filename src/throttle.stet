@@ -1,8 +1,8 @@
 // Holding back a group whose faded usage is over its allowance.
-import ./fading { Fade, faded_sum, left_after }
-import ./policy { Policy }
+import ./fading { faded_sum, left_after }
+import ./grid { Grid }
 import ./ranking { Account }
-import ./units { Amount, Share }
+import ./units { Amount, Day, Share }
 
 // The most of the grid that schedulers should let the group occupy, or none if it isn't throttled.
 // At twice its allowance, a group gets half of its share.
@@ -26,39 +26,62 @@ pub fn cap(account: Account) -> Share? {
   Share.units(account.share.units - Int(withheld))
 }
 
-// How many midnights it would take for the throttle to lift, if the group stopped now.
-pub fn days_to_recover(account: Account, policy: Policy) -> Int {
-  claim left_after(account.usage, policy.fade, result) <= account.allowance
-  claim every days in 0..result {
-    left_after(account.usage, policy.fade, days) > account.allowance
-  }
-
-  fading.days_to_fade(account.usage, account.allowance, policy.fade)
+// Whether a group that stops today is within that day's allowance after this many midnights.
+pub spec fn is_within_after(account: Account, grid: Grid, today: Day, days: Int) -> Bool {
+  left_after(account.usage, grid.policy.fade, days)
+    <= grid.allowance_on(account.share, today + days)
 }
 
-// `daily` is all of the group's charges, day by day.
+// How many midnights it would take for the throttle to lift, if the group stopped today.
+pub fn days_to_recover(account: Account, grid: Grid, today: Day) -> Int {
+  proved require account.allowance == grid.allowance_on(account.share, today)
+
+  claim result >= 0 and is_within_after(account, grid, today, result)
+  claim every days in 0..result { not is_within_after(account, grid, today, days) }
+
+  claim terminates
+
+  var left = account.usage, allowance = account.allowance, days = 0
+  while left > allowance {
+    decreases left
+
+    days += 1
+    left = fading.overnight(left, grid.policy.fade)
+    allowance = grid.next_allowance(allowance, account.share, today + days)
+  }
+
+  days
+}
+
+// `daily` is all of the group's charges, day by day, and ends with today's.
 pub proof fn keeping_to_a_share_is_never_throttled(
   account: Account,
   daily: [Amount],
-  policy: Policy,
+  grid: Grid,
+  today: Int,
 ) {
-  require account.usage == faded_sum(daily, policy.fade)
-  require account.allowance == policy.allowance(account.share)
-
-  // A day of the whole grid is capacity * 86,400 units, and both sides are in hundredths.
-  require every charged in daily {
-    charged * 10_000 <= policy.capacity * 86_400 * 100 * account.share.units
-  }
+  require account.usage == faded_sum(daily, grid.policy.fade)
+  require account.allowance == grid.allowance_on(account.share, today)
+  require keeps_to(daily, grid, account.share, today)
 
   claim cap(account) is none
 
-  faded_sum_is_bounded(daily, policy.fade, policy.daily_share(account.share))
+  faded_sum_is_bounded(daily, grid, account.share, today)
 }
 
-proof fn faded_sum_is_bounded(daily: [Amount], fade: Fade, most: Int) {
-  require most >= 0, every charged in daily { charged <= most }
+// A day of the whole grid is its capacity * 86,400, and both sides are in hundredths.
+pub spec fn keeps_to(daily: [Amount], grid: Grid, share: Share, today: Int) -> Bool {
+  every at, charged in daily {
+    charged * 10_000 <= grid.capacity_on(today - (daily.size - 1 - at)) * 86_400 * share.units
+  }
+}
 
-  claim faded_sum(daily, fade) <= most * 10_000 / fade.units
+proof fn faded_sum_is_bounded(daily: [Amount], grid: Grid, share: Share, today: Int) {
+  require keeps_to(daily, grid, share, today)
 
-  if not daily.is_empty() { faded_sum_is_bounded(daily[..daily.size - 1], fade, most) }
+  claim faded_sum(daily, grid.policy.fade) <= grid.allowance_on(share, today)
+
+  if not daily.is_empty() {
+    faded_sum_is_bounded(daily[..daily.size - 1], grid, share, today - 1)
+  }
 }

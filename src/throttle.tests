@@ -1,8 +1,10 @@
+import ./policy { Policy }
+
 // A share of 50% has an allowance of 43,200,000 hundredths here.
-const grid = Policy { capacity: 1, fade: 10 }
+const smallest = Policy { capacity: 1, fade: 10 }
 
 fn cap_at(share: Share, usage: Amount) -> Share? {
-  cap(Account { group: "g", share, usage, allowance: grid.allowance(share) })
+  cap(Account { group: "g", share, usage, allowance: smallest.allowance(share) })
 }
 
 test "a throttle starts just over the allowance, and tightens with usage" {
@@ -27,4 +29,20 @@ test "the largest usage has a priority and a throttle, at the largest allowance"
   }
 
   expect account.priority() == 1 and cap(account) == 0.01
+}
+
+fn days_at(share: Share, usage: Amount, policy: Policy) -> Int {
+  account = Account { group: "g", share, usage, allowance: policy.allowance(share) }
+  days_to_recover(account, Grid(policy), 0)
+}
+
+test "days are counted until usage is at the allowance or under it" {
+  usages: List<Amount> = [43_200_000, 43_200_001, 48_000_001, 48_000_002]
+  expect usages.map(usage => days_at(50, usage, smallest)) == [0, 1, 1, 2]
+  expect days_at(0, 1000, Policy { capacity: 1, fade: 100 }) == 1
+}
+
+// 2^100 is more than 1,000 full sites could ever charge, and the date has to be before 9999.
+test "the largest usage at the slowest fade is gone within 2,000 years" {
+  expect days_at(0, i128(1) << 100, Policy { capacity: 1, fade: 0.01 }) < 2000 * 365
 }
