@@ -54,6 +54,7 @@ Every caller sends a bearer token. An admin may use any route, and issues the ot
 | `POST /sites/:site/jobs` | that site | Reports up to 1,000 finished jobs, all or none. It's safe to send again |
 | `GET /sites/:site/jobs/:id` | that site | A job, with its charge for each day |
 | `DELETE /sites/:site/jobs/:id` | that site | Withdraws a wrong report |
+| `GET /sites/:site/delivery/:month` | that site | What it `offered` (cores × speed × 86,400) and `charged` to all groups together, in total and for each of the month's `days`, up to today, on which either is above 0 |
 | `GET /rankings` | any key | Each group's `rank`, `priority` and `throttle`, best first, and today's `capacity` |
 | `GET /capacity/:date` | any key | That day's `capacity`, and the sites that are `uncounted`: they have a rating, but no count yet |
 | `GET /groups/:group` | its leader | Its standing, with `days_to_recover` and `recovers_on` if it stopped now |

@@ -19,7 +19,7 @@ pub fn sign_in(request: http.SignInRequest, admins: config.Tokens) -> auth.SignI
   })
 }
 
-// Fails unless the caller may look up this site's jobs.
+// Fails unless the caller may look up this site's jobs and its delivery.
 pub fn check_site(state: State, caller: http.SignedIn<Text>, site: Str) {
   check_holder(state, caller.id, caller.role, :site(site))
 }

@@ -21,6 +21,7 @@ fn set_up_customer(name: Str) -> Customer {
 
   (site, leader) = (new_key("sites/{name}"), new_key("groups/{name}"))
   expect report(site, name, [SentJob { id: "{name}-job", group: name }]).status() == 200
+  expect site.get("/sites/{name}/delivery/2027-03").status() == 200
   expect leader.get("/capacity/2027-03-01").status() == 200
   expect leader.get("/groups/{name}/charges/2027-03").status() == 200
 
@@ -41,7 +42,11 @@ fn set_up_customer(name: Str) -> Customer {
       "/sites/:site/cores/*",
       "/schedulers/*",
     ],
-    refused: [(leader, "/sites/:site/jobs/*"), (site, "/groups/*")],
+    refused: [
+      (leader, "/sites/:site/jobs/*"),
+      (leader, "/sites/:site/delivery/*"),
+      (site, "/groups/*"),
+    ],
     leavers: [(spare, admin().new_request("DELETE", "/keys/{issued.text_at("id")}", ""))],
   }
 }
@@ -98,6 +103,9 @@ test "another group can't tell where a group's work ran" with scenarios {
       () => report(admin(), "ral", [SentJob { cores: 10 }]),
     )
 
-    worlds.also_get(["/groups/atlas/charges/2027-03", "/groups/cms/charges/2027-03"])
+    worlds.also_get([
+      "/groups/atlas/charges/2027-03", "/groups/cms/charges/2027-03",
+      "/sites/cern/delivery/2027-03",
+    ])
   })
 }

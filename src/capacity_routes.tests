@@ -1,5 +1,5 @@
 import server/scenarios
-import ./scenes { admin, new_key, set_count, set_rating, with_january_grid }
+import ./scenes { admin, new_key, report, SentJob, set_count, set_rating, with_january_grid }
 
 with scenarios
 
@@ -52,6 +52,49 @@ test "a downtime is a count, and the capacity is never under 1" {
     for (cores, shown) in [(99, "1.00"), (101, "1.01")] {
       _ = set_count("ral", "2027-01-02", cores)
       expect capacity_of("2027-01-02") == (shown, "[]")
+    }
+  })
+}
+
+test "a delivery has each day up to today on which the site offered or charged anything" {
+  with_january_grid(() => {
+    for (from, cores) in [("2027-01-05", 100), ("2027-01-06", 0), ("2027-01-07", 200)] {
+      _ = set_count("cern", from, cores)
+    }
+
+    long = SentJob { cores: 10, started_at: "2027-01-04T00:00:00Z", seconds: 172_800 }
+    short = SentJob { id: "j2", group: "cms", cores: 20, started_at: "2027-01-05T00:00:00Z" }
+    _ = report(admin(), "cern", [long, short])
+    _ = report(admin(), "ral", [short])
+
+    days = [
+      `{"date":"2027-01-04","offered":"0.00","charged":"8640000.00"}`,
+      `{"date":"2027-01-05","offered":"86400000.00","charged":"9360000.00"}`,
+      `{"date":"2027-01-07","offered":"172800000.00","charged":"0.00"}`,
+    ]
+
+    expect new_key("sites/cern").get("/sites/cern/delivery/2027-01").body
+      == `{"site":"cern","month":"2027-01","days":[`
+        + days.join(",")
+        + `],"offered":"259200000.00","charged":"18000000.00"}`
+
+    for month in ["0000-01", "2026-12", "2027-02", "9999-12"] {
+      empty = admin().get("/sites/cern/delivery/{month}")
+      expect empty.json_at("days") == "[]"
+      expect empty.text_at("offered") == "0.00" and empty.text_at("charged") == "0.00"
+    }
+  })
+}
+
+test "only its own site and an admin see a delivery" {
+  with_january_grid(() => {
+    for holder in ["sites/ral", "groups/atlas", "schedulers/cern"] {
+      expect new_key(holder).get("/sites/cern/delivery/2027-01").status() == 403
+    }
+
+    expect new_key("sites/cern").get("/sites/fnal/delivery/2027-01").status() == 403
+    for missing in ["fnal/delivery/2027-01", "CERN/delivery/2027-01", "cern/delivery/2027-13"] {
+      expect admin().get("/sites/{missing}").status() == 404
     }
   })
 }
