@@ -5,15 +5,17 @@ import json { Json }
 import random
 import time { Date }
 import server/scenarios { kill, move_clock, Reply, start }
-import ./scenes { admin, report, SentJob, set_rating, set_share, with_server }
+import ./scenes { admin, report, SentJob, set_count, set_rating, set_share, with_server }
 
 type Team = atlas | cms | lhcb
 type Lab = cern | ral
 type JobNumber = Int where 0 <= it <= 7
 type DaysAgo = Int where 0 <= it <= 45
+type DaysAgoOrAhead = Int where -15 <= it <= 45
 type Hour = Int where 0 <= it <= 23
 type RunTime = Int where 0 <= it <= 40 * 86_400
 type CoreCount = Int where 1 <= it <= 200
+type OfferedCores = Int where 0 <= it <= 200
 type Memory = Int where 0 <= it <= 9000
 type SpeedUnits = Int where 1 <= it <= 2000
 type Capacity = Int where 1 <= it <= 5000
@@ -47,8 +49,10 @@ data Work {
 type Step =
   | run(Lab, JobNumber, Work)
   | withdraw(Lab, JobNumber)
-  | rate(Lab, DaysAgo, SpeedUnits)
-  | unrate(Lab, DaysAgo)
+  | rate(Lab, DaysAgoOrAhead, SpeedUnits)
+  | unrate(Lab, DaysAgoOrAhead)
+  | count(Lab, DaysAgoOrAhead, OfferedCores)
+  | uncount(Lab, DaysAgoOrAhead)
   | promise(Team, Promise)
   | reconfigure(Grid)
   | pass(DaysAgo)
@@ -68,12 +72,43 @@ type Model {
   shares: Map<Team, Int> = Map(),
   jobs: Map<(Lab, Int), ModelJob> = Map(),
   speeds: Map<(Lab, Int), Int> = Map(),
+  counts: Map<(Lab, Int), Int> = Map(),
+}
+
+// The value with the latest date that isn't after `day`.
+fn in_force(dated: Map<(Lab, Int), Int>, lab: Lab, day: Int) -> Int? {
+  var since = -1, found: Int? = none
+  for (at, from), value in dated {
+    if at == lab and since < from <= day {
+      since = from
+      found = value
+    }
+  }
+
+  found
 }
 
 fn Model.speed(self, lab: Lab, day: Int) -> Int {
-  var since = day
-  while not @speeds.has((lab, since)) { since -= 1 }
-  @speeds[(lab, since)]
+  in_force(@speeds, lab, day) else panic("each site is rated from the first day")
+}
+
+fn Model.offer(self, lab: Lab, day: Int) -> Int {
+  (in_force(@counts, lab, day) else 0) * @speed(lab, day)
+}
+
+fn Model.is_counted(self, day: Int) -> Bool { @counts.any((key, _) => key.1 <= day) }
+
+fn Model.capacity(self, day: Int) -> Int {
+  if not @is_counted(day) { return @grid.capacity * 100 }
+  max(Lab.all.sum(lab => @offer(lab, day)), 100)
+}
+
+fn Model.allowance(self, share: Int, day: Int, yesterdays: Int) -> Int {
+  if not @is_counted(day) {
+    return share * @grid.capacity * day_length * 100 / @grid.fade
+  }
+
+  @overnight(yesterdays) + share * @capacity(day) * day_length / 10_000
 }
 
 fn Model.charge(self, lab: Lab, job: ModelJob, day: Int) -> Int {
@@ -109,7 +144,8 @@ data Standing { team: Team, share: Int, usage: Int, allowance: Int, priority: In
 
 fn Model.standing(self, team: Team) -> Standing {
   (share, usage) = (@shares[team], @usage(team))
-  allowance = share * @grid.capacity * day_length * 100 / @grid.fade
+  var allowance = 0
+  for day in first_day..=@today { allowance = @allowance(share, day, allowance) }
   priority = if share == 0 { 0 } else { rounded_up(1_000_000, allowance, allowance + usage) }
   Standing { team, share, usage, allowance, priority }
 }
@@ -137,6 +173,15 @@ fn Model.take_step(edit self, step: Step) {
     :unrate(lab, ago) => {
       existed = @speeds.swap_remove((lab, @today - ago)) is not none
       reply = admin().delete("/sites/{lab}/ratings/{date(@today - ago)}")
+      expect reply.status() == if existed { 204 } else { 404 }
+    }
+    :count(lab, ago, cores) => {
+      @counts[(lab, @today - ago)] = cores
+      expect set_count(lab.name, "{date(@today - ago)}", cores).status() == 200
+    }
+    :uncount(lab, ago) => {
+      existed = @counts.swap_remove((lab, @today - ago)) is not none
+      reply = admin().delete("/sites/{lab}/cores/{date(@today - ago)}")
       expect reply.status() == if existed { 204 } else { 404 }
     }
     :promise(team, promise) => {
@@ -199,16 +244,18 @@ fn Model.check_standings(self) {
   standings = Team.all.map(team => @standing(team)).sorted_by(it => (-it.priority, it.usage))
   rankings = admin().get("/rankings")
   expect rankings.int_at("groups.size") == 3 and rankings.text_at("date") == "{date(@today)}"
+  expect rankings.text_at("capacity") == decimal(@capacity(@today))
   for at, standing in standings {
     first_of_tie =
       standings.find_where(it => (it.priority, it.usage) == (standing.priority, standing.usage))
     expect rankings.int_at("groups.{at}.rank") - 1 == first_of_tie
     check_standing(rankings, "groups.{at}.", standing)
 
-    var left = standing.usage, days = 0
-    while left > standing.allowance {
-      left = @overnight(left)
+    var left = standing.usage, allowance = standing.allowance, days = 0
+    while left > allowance {
       days += 1
+      left = @overnight(left)
+      allowance = @allowance(standing.share, @today + days, allowance)
     }
 
     own = admin().get("/groups/{standing.team}")
@@ -247,6 +294,38 @@ fn Model.check_charges(self) {
     @check_month(team, "2027-02", march_1 - 28, 28)
     @check_month(team, "2027-03", march_1, 31)
   }
+
+  for lab in Lab.all {
+    @check_delivery(lab, "2027-01", march_1 - 59, 31)
+    @check_delivery(lab, "2027-02", march_1 - 28, 28)
+    @check_delivery(lab, "2027-03", march_1, 31)
+  }
+}
+
+fn Model.check_delivery(self, lab: Lab, month: Str, first: Int, days: Int) {
+  var lines = List<ShownDay>(), all_offered = 0, all_charged = 0
+  for day in first..min(first + days, @today + 1) {
+    offered = @offer(lab, day) * day_length
+    charged = Team.all.sum(team => @charged_at(lab, team, day))
+    if offered == 0 and charged == 0 { continue }
+    all_offered += offered
+    all_charged += charged
+    lines.push(ShownDay { date: date(day), offered: decimal(offered), charged: decimal(charged) })
+  }
+
+  reply = admin().get("/sites/{lab}/delivery/{month}")
+  expect json.decode<List<ShownDay>>(reply.json_at("days")) == lines
+  expect reply.text_at("offered") == decimal(all_offered)
+  expect reply.text_at("charged") == decimal(all_charged)
+}
+
+data ShownDay is Json { date: Date, offered: Text, charged: Text }
+
+fn Model.check_capacity(self, day: Int) {
+  reply = admin().get("/capacity/{date(day)}")
+  uncounted = Lab.all.filter(lab => in_force(@counts, lab, day) is none).map(lab => lab.name)
+  expect reply.text_at("capacity") == decimal(@capacity(day))
+  expect reply.json_at("uncounted") == json.encode(uncounted)
 }
 
 fn Model.check_month(self, team: Team, month: Str, first: Int, days: Int) {
@@ -297,6 +376,9 @@ fn compare_with_model(grid: Grid, steps: [Step]) {
     }
 
     model.check_charges()
+    for (_, from) in model.counts.keys() + model.speeds.keys() {
+      for day in max(from - 1, first_day)..=from { model.check_capacity(day) }
+    }
   })
 }
 
@@ -364,4 +446,23 @@ test "the server agrees with a plain model while shares and settings change" wit
   }
 
   compare_with_model(Grid { capacity: 7, fade: 1250 }, steps)
+}
+
+test "the server agrees with a plain model while the sites grow, shrink and go down"
+    with scenarios {
+  set_time_limit(5m)
+  var rng = random.new(14), steps = List<Step>()
+  for step in busy_history() {
+    (lab, ago) = (Lab.all[rng.below(2)], rng.below(12) - 6)
+    steps.push(step)
+    steps.push(match rng.below(8) {
+      0 | 1 => :uncount(lab, ago)
+      2 => :count(lab, ago, 0)
+      3 => :rate(lab, ago, 1 + rng.below(2000))
+      4 => :promise(Team.all[rng.below(3)], Promise.all[rng.below(Promise.all.size)])
+      else => :count(lab, ago, rng.below(15))
+    })
+  }
+
+  compare_with_model(Grid { capacity: 30, fade: each(37, 1000, 10_000) }, steps)
 }
