@@ -17,6 +17,8 @@ READS = [
     "/sites",
     "/sites/s0",
     "/sites/s0/jobs/atlas-1970",
+    "/sites/s0/delivery/2025-01",
+    "/capacity/2025-01-01",
     "/keys",
     "/healthz",
 ]
@@ -60,6 +62,7 @@ def year_long_job(group, year):
 def fill():
     for site in range(1000):
         succeed("PUT", f"/sites/s{site}/ratings/1970-01-01", {"speed": 1})
+        succeed("PUT", f"/sites/s{site}/cores/1970-01-01", {"cores": 1})
 
     for group in ["atlas", "cms"]:
         succeed("PUT", f"/groups/{group}", {"share": 50})
@@ -74,7 +77,8 @@ def fill():
 
 
 def read_all():
-    # Midnight may pass during the test. All of the usage has long faded, so only the date moves.
+    # Midnight may pass during the test. All of the usage has long faded, and the allowances
+    # have settled, so only the date moves.
     replies = {}
     for path in READS:
         status, text = call("GET", path)

@@ -4,7 +4,7 @@ import http.client
 import json
 import os
 import subprocess
-from datetime import datetime, timedelta, timezone
+from datetime import date, datetime, timedelta, timezone
 from decimal import Decimal
 
 TOKEN = "a-long-token-for-the-admin"
@@ -68,6 +68,26 @@ try:
 
     # Even this much usage fades at the slowest rate, though it takes centuries.
     assert 200_000 < call("GET", "/groups/g0")["days_to_recover"] < 400_000
+
+    # The largest grid, for as long as a count can be dated.
+    for site in range(SITES):
+        call("PUT", f"/sites/s{site}/cores/1970-01-01", {"cores": CORES})
+        call("PUT", f"/sites/s{site}/cores/9999-12-31", {"cores": 0})
+    assert call("GET", "/capacity/9999-12-31")["capacity"] == "1.00"
+
+    rankings = call("GET", "/rankings")
+    assert Decimal(rankings["capacity"]) == SITES * CORES * SPEED
+    hundredths = 86_400 * 100 * 10
+    for _ in range((date.fromisoformat(rankings["date"]) - date(1970, 1, 1)).days + 1):
+        hundredths = hundredths * 9999 // 10_000 + CORES * SPEED * 86_400 * 100
+    assert {Decimal(group["allowance"]) * 100 for group in rankings["groups"]} == {hundredths}
+    assert call("GET", "/groups/g0")["days_to_recover"] == 0
+
+    # Every group ran at s0 for the whole of this month.
+    delivery = call("GET", f"/sites/s0/delivery/{started_at + timedelta(days=100):%Y-%m}")
+    offered = len(delivery["days"]) * CORES * SPEED * 86_400
+    assert len(delivery["days"]) >= 28 and Decimal(delivery["offered"]) == offered
+    assert Decimal(delivery["charged"]) == GROUPS * offered
 
     server.terminate()
     assert server.wait(30) == 0, "the server didn't stop cleanly"
