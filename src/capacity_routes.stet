@@ -27,7 +27,7 @@ fn show_capacity(_: SignedIn<Text>, request: Request, date: Date) -> CapacityVie
   (policy, day) = (settings.Given<Policy>.get(), date.day_number())
   database.read(request, state => CapacityView {
     date,
-    capacity: amount_text(capacity.grid_of(state, policy).capacity_on(day)),
+    capacity: amount_text(capacity.grid_of(state, policy).capacity(day)),
     uncounted: capacity.uncounted(state, day),
   })
 }

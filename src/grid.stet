@@ -17,12 +17,15 @@ pub fn Grid.new(policy: Policy) -> Grid { Grid { policy } }
 
 pub spec fn Grid.is_counted(self, day: Int) -> Bool { @steps.size > 0 and @steps[0].from <= day }
 
-// Returns none for a day before the earliest count.
-pub fn Grid.offered_on(self, day: Int) -> Int? {
+// It's none for a day before the earliest count.
+pub spec fn Grid.offered_on(self, day: Int) -> Int? {
   claim (result is not none) == @is_counted(day)
 
-  begun = @steps.partition_point(step => step.from <= day)
-  if begun == 0 { none } else { @steps[begun - 1].offered }
+  @steps.last_where(step => step.from <= day)?.offered
+}
+
+pub spec fn Grid.capacity_on(self, day: Int) -> Int {
+  max(@offered_on(day) else @policy.capacity * 100, 100)
 }
 
 pub fn Grid.add_step(edit self, step: Step) {
@@ -38,10 +41,11 @@ pub fn Grid.add_step(edit self, step: Step) {
 }
 
 // The units that the whole grid delivers in each second of this day.
-pub fn Grid.capacity_on(self, day: Int) -> Amount {
-  claim result >= 100
+pub fn Grid.capacity(self, day: Int) -> Amount {
+  claim result == @capacity_on(day)
 
-  max(@offered_on(day) else @policy.capacity * 100, 100)
+  begun = @steps.partition_point(step => step.from <= day)
+  if begun == 0 { @policy.capacity * 100 } else { max(@steps[begun - 1].offered, 100) }
 }
 
 // The allowance as README.md defines it.
@@ -74,7 +78,7 @@ pub fn Grid.allowance(self, share: Share, today: Day) -> Amount {
 pub fn Grid.next_allowance(self, previous: Amount, share: Share, day: Int) -> Amount {
   claim if previous == @allowance_on(share, day - 1) { result == @allowance_on(share, day) }
 
-  earned = @capacity_on(day) * seconds_per_day * i128(share.units) / whole
+  earned = @capacity(day) * seconds_per_day * i128(share.units) / whole
   fading.overnight(previous, @policy.fade) + earned
 }
 

@@ -130,3 +130,60 @@ pub proof fn a_group_that_stops_fades_as_forecast(
     a_group_that_stops_fades_as_forecast(now, later, group, today, then - 1, fade)
   }
 }
+
+// `throttle.days_to_recover` forecasts the allowance from today's grid. Whatever is reported
+// meanwhile, the grid that's worked out on a later day gives the same.
+pub proof fn the_allowance_comes_out_as_forecast(
+  now: State,
+  later: State,
+  grid_now: Grid,
+  grid_later: Grid,
+  share: Share,
+  then: Day,
+) {
+  require capacity.describes(grid_now, now), capacity.describes(grid_later, later)
+  require identical(now.sites, later.sites), identical(now.counts, later.counts)
+  require grid_now.policy == grid_later.policy
+  decreases then - earliest_day
+
+  claim grid_later.allowance_on(share, then) == grid_now.allowance_on(share, then)
+
+  if grid_now.is_counted(then) {
+    the_allowance_comes_out_as_forecast(now, later, grid_now, grid_later, share, then - 1)
+  }
+}
+
+pub proof fn a_count_changes_no_usage(
+  before: State,
+  after: State,
+  counted: Text,
+  group: Text,
+  today: Day,
+  fade: Fade,
+) {
+  require after.only_recounts(before, counted)
+  decreases today - earliest_day
+
+  claim every site: Text {
+    after.charged(group, site, today) == before.charged(group, site, today)
+  }
+
+  claim usage_on(after, group, today, fade) == usage_on(before, group, today, fade)
+
+  if today > earliest_day {
+    a_count_changes_no_usage(before, after, counted, group, today - 1, fade)
+  }
+}
+
+// So a standing on data from before there were counts is what it always was.
+pub proof fn with_no_counts_the_allowance_is_the_settings(
+  state: State,
+  grid: Grid,
+  share: Share,
+  today: Day,
+) {
+  require capacity.describes(grid, state)
+  require every site: Text { state.counts_at(site).entries.is_empty() }
+
+  claim grid.allowance_on(share, today) == grid.policy.allowance(share)
+}

@@ -8,7 +8,7 @@ import server/http { Request, SignedIn }
 import server/verbs { Verbs }
 import ./access
 import ./capacity
-import ./grid { Grid }
+import ./grid { a_larger_share_has_no_less, Grid }
 import ./policy { Policy }
 import ./ranking { Account }
 import ./state { database, State }
@@ -48,6 +48,10 @@ fn standing(account: Account) -> Standing {
 }
 
 fn account_of(state: State, group: Text, today: Date, grid: Grid) -> Account {
+  claim if succeeds {
+    result.allowance == grid.allowance_on(result.share, today.day_number())
+  }
+
   share = error.found(state.groups.get(group)).share
   Account {
     group,
@@ -57,6 +61,23 @@ fn account_of(state: State, group: Text, today: Date, grid: Grid) -> Account {
   }
 }
 
+fn all_accounts(state: State, today: Date, grid: Grid) -> List<Account> {
+  claim if succeeds { ranking.allowances_follow_shares(result) }
+
+  accounts = state.groups.all().keys().map(group => account_of(state, group, today, grid))
+  prove every a in accounts {
+    every b in accounts {
+      if a.share >= b.share { a.allowance >= b.allowance }
+    }
+  } by {
+    if a.share >= b.share {
+      a_larger_share_has_no_less(grid, a.share, b.share, today.day_number())
+    }
+  }
+
+  accounts
+}
+
 data RankView { rank: Int, standing: Flat<Standing> }
 data RankingsView is Json { date: Date, capacity: Text, groups: List<RankView> }
 
@@ -64,12 +85,11 @@ fn show_rankings(_: SignedIn<Text>, request: Request) -> RankingsView {
   (policy, today) = (settings.Given<Policy>.get(), time.date(Clock.now()))
   database.read(request, state => {
     grid = capacity.grid_of(state, policy)
-    accounts = state.groups.all().keys().map(group => account_of(state, group, today, grid))
-    groups = ranking.rank(accounts).map(place => {
+    groups = ranking.rank(all_accounts(state, today, grid)).map(place => {
       RankView { rank: place.rank, standing: Flat(standing(place.account)) }
     })
 
-    offered = grid.capacity_on(today.day_number())
+    offered = grid.capacity(today.day_number())
     RankingsView { date: today, capacity: amount_text(offered), groups }
   })
 }

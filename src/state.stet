@@ -72,7 +72,7 @@ pub spec fn State.work_is_chargeable(self) -> Bool {
 pub spec fn State.counts_are_rated(self) -> Bool {
   every site: Text {
     if @counts.row(site) is some(counts) {
-      every count in counts.entries { @is_rated(site, count.from) }
+      @sites.row(site) is not none and every count in counts.entries { @is_rated(site, count.from) }
     }
   }
 }

@@ -53,6 +53,14 @@ pub fn days_to_recover(account: Account, grid: Grid, today: Day) -> Int {
   days
 }
 
+// A group that has recovered isn't throttled again while it stays stopped, however the grid
+// shrinks.
+pub proof fn a_recovery_lasts(account: Account, grid: Grid, today: Day, days: Int) {
+  require days >= 0, is_within_after(account, grid, today, days)
+
+  claim is_within_after(account, grid, today, days + 1)
+}
+
 // `daily` is all of the group's charges, day by day, and ends with today's.
 pub proof fn keeping_to_a_share_is_never_throttled(
   account: Account,
