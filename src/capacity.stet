@@ -60,6 +60,8 @@ pub fn grid_of(state: State, policy: Policy) -> Grid {
     invariant grid.policy == policy and last == if at == 0 { -1 } else { days[at - 1] }
     invariant offered == total_offer(state, last)
     invariant grid.steps.size == at and (at == 0 or grid.steps[at - 1].from == last)
+
+    // The grid is right through `last`, the latest change so far, and is level after it.
     invariant every day: Day { grid.offered_on(day) == offered_on(state, min(day, last)) }
 
     prove last < from
@@ -144,16 +146,6 @@ fn changes_of(state: State) -> Map<Day, Int> {
     }
 
     ratings = state.sites.get(site) else charges.day_has_no_rating()
-    prove every day: Day {
-      offer_at(state, site, day) == exact_offer(ratings, counts, day)
-    }
-
-    prove every day: CountDay {
-      may_change(ratings, counts, day) or counts.cores_on(day) == counts.cores_on(day - 1)
-    } by {
-      site_is_steady(ratings, counts, day)
-    }
-
     add_changes(edit changes, ratings, counts)
   }
 

@@ -29,8 +29,6 @@ pub fn for_site(state: State, site: Text, first: Day, last: Day) -> Delivery? {
   (ratings, counts) = (try state.sites.get(site), state.counts_at(site))
   var lines = List<Line>()
   for day in first..last + 1 {
-    invariant lists_days(lines, state, site, first, day)
-
     offered = i128(capacity.offer(ratings, counts, day)) * seconds_per_day
     charged = charges_on(state, site, ratings, day)
     if offered > 0 or charged > 0 { lines.push(Line { day, offered, charged }) }

@@ -65,6 +65,7 @@ pub fn Grid.allowance(self, share: Share, today: Day) -> Amount {
   var allowance = @policy.allowance(share)
   first = @steps.first() else return allowance
   for day in first.from..today + 1 {
+    // Each day starts from the allowance of the day before, and the first from the setting's.
     invariant allowance == @allowance_on(share, day - 1)
 
     allowance = @next_allowance(allowance, share, day)
