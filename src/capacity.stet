@@ -54,8 +54,6 @@ pub fn grid_of(state: State, policy: Policy) -> Grid {
   days = changes.keys().sorted()
   var grid = Grid(policy), offered = 0
   spec var last: Day = -1
-  prove every day: Day { day >= 0 or not is_counted(state, day) }
-  prove total_offer(state, -1) == 0
   for at, from in days {
     invariant grid.policy == policy and last == if at == 0 { -1 } else { days[at - 1] }
     invariant offered == total_offer(state, last)
@@ -64,26 +62,18 @@ pub fn grid_of(state: State, policy: Policy) -> Grid {
     // The grid is right through `last`, the latest change so far, and is level after it.
     invariant every day: Day { grid.offered_on(day) == offered_on(state, min(day, last)) }
 
-    prove last < from
-    prove every day: Day {
-      if last < day < from { not changes.has(day) }
-    }
-
     prove every day: Day {
       if last <= day < from { is_steady(state, last, day) }
     } by {
       if last <= day < from { steady_between_changes(state, changes, last, day) }
     }
 
-    prove is_steady(state, last, from - 1)
     offered += changes[from]
+
+    // The total was level until yesterday, so this one change makes it today's.
     prove offered_on(state, from) == some(offered)
     grid.add_step(Step { from, offered })
     spec last = from
-  }
-
-  prove every day: Day {
-    if last < day { not changes.has(day) }
   }
 
   prove every day: Day { grid.offered_on(day) == offered_on(state, day) } by {

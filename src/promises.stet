@@ -5,6 +5,8 @@ part of usage
 import ./capacity
 import ./fading { left_after }
 import ./grid { Grid }
+import ./jobs { Job }
+import ./reporting { refusal_due }
 import ./units { Share }
 
 // A group's total for any day moves by just as much as its charge at the corrected site does.
@@ -173,6 +175,20 @@ pub proof fn a_count_changes_no_usage(
   if today > earliest_day {
     a_count_changes_no_usage(before, after, counted, group, today - 1, fade)
   }
+}
+
+pub proof fn a_count_refuses_no_job(
+  before: State,
+  after: State,
+  counted: Text,
+  site: Text,
+  id: Text,
+  job: Job,
+  now: Int,
+) {
+  require after.only_recounts(before, counted)
+
+  claim refusal_due(after, site, id, job, now) == refusal_due(before, site, id, job, now)
 }
 
 // So a standing on data from before there were counts is what it always was.

@@ -85,17 +85,3 @@ spec fn changes_only_job(after: State, before: State, site: Text, id: Text) -> B
     and after.jobs.differs_only_at(before.jobs, (site, id))
     and after.ledger.differs_only_at(before.ledger, site)
 }
-
-pub proof fn a_count_refuses_no_job(
-  before: State,
-  after: State,
-  counted: Text,
-  site: Text,
-  id: Text,
-  job: Job,
-  now: Int,
-) {
-  require after.only_recounts(before, counted)
-
-  claim refusal_due(after, site, id, job, now) == refusal_due(before, site, id, job, now)
-}
