@@ -35,8 +35,9 @@ and a site with no count yet adds nothing. So see that `uncounted` is empty:
     api /sites/cern/cores/$soon -X PUT --json '{"cores": 80}'
     api /capacity/$soon
 
-The server opens data from the release that billed a core for each 2,000 MB, and changes no charge.
-That release can't open the data afterward, so take a backup first if you may want to go back.
+The server opens data from earlier releases, including the one that billed a core for each 2,000 MB,
+and changes no charge. Until there's a count, it changes no standing either. An earlier release can't
+open the data afterward, so take a backup first if you may want to go back.
 
 ## Routes
 
@@ -66,8 +67,8 @@ An error has a code and a message, and names the job at fault if there is one:
 `{"error": "no_rating", "message": "…", "field": "jobs[3]"}`.
 
 The routes that create a group, a rating or a scheduler's key answer a bad name or date in the path
-with 400 `bad_request`, and say what it must be. A count's `PUT` does that for its date, but looks up
-its site. The other routes only look things up, and give 404.
+with 400 `bad_request`, and say what it must be. A count's `PUT` does that for its date, but looks
+up its site. The other routes only look things up, and give 404.
 
 ## The arithmetic
 
@@ -101,10 +102,10 @@ Of every route, including any that's added later:
 
 - The recorded usage of each group, at each site, on each day, is just what the stored jobs ran
   there that day. So a stored job is counted once, and a withdrawn one isn't counted.
-- Every stored job has its group, all usage is on days that have a rating, and a day that has a
-  rating never loses it.
-- A write that changes ratings changes one site's, and nothing else.
-- Only an admin changes shares, ratings and keys.
+- Every stored job has its group, all usage and all counts are on days that have a rating, and a day
+  that has a rating never loses it.
+- A write that changes ratings changes one site's, and nothing else. The same goes for counts.
+- Only an admin changes shares, ratings, counts and keys.
 - Only a site's own key or an admin changes that site's jobs and usage.
 - A job is saved with the billed cores that today's rule gives, so with at most 2,048 MB a core it's
   billed for just its cores. They never change while it's stored.
@@ -121,6 +122,14 @@ Of the functions that the routes call:
   gives those days the rating before it, and is refused only for a site's first or a missing one. No
   other site's charges change, so a group's total for a day moves only by that site's part, and a
   group that never ran there keeps its faded usage.
+- **Counts.** A count is saved unless its site has no rating that day. It changes no charge and no
+  faded usage, and has no bearing on whether a job is refused.
+- **Capacity.** Each day's capacity, past or future, is what the formula above gives, and `uncounted`
+  has just the sites with a rating but no count yet. With no counts, the allowance is the one that
+  `CAPACITY` gives.
+- **Deliveries.** A delivery has just the days on which the site offered or charged anything, in
+  order, and their exact totals. A day's `charged` is the sum over all groups of the very charges
+  that their statements have for that site and day.
 - **What's shown.** A month's statement has each of those charges once, and their exact total. Faded
   usage is the same charges, added over all sites and faded as above. The allowance, priority, rank
   and throttle are what the formulas above give.
@@ -128,13 +137,15 @@ Of the functions that the routes call:
   one with less usage ranks higher, and with equal usage too they tie. With no more usage, a larger
   share never ranks lower, and any share ranks above none. A group that has a share and is within
   its allowance ranks above every group that's 0.001% or more over its own.
-- **Throttles.** A group whose charges were within its present share every day isn't throttled. A
-  throttle is never above the share, and is never 0 for a group that has one.
-- **Recovery.** A group that stops is within its allowance after `days_to_recover` days, and not
-  before, whatever the others do. That's if its past charges, its share and the settings stay as
-  they are. Any usage fades to nothing in the end.
-- **Two panics can't happen:** withdrawing a job that wasn't booked, and charging a day that has no
-  rating.
+- **Throttles.** A group whose charges were within its present share of each day's capacity isn't
+  throttled, however the grid grew or shrank. A throttle is never above the share, and is never 0
+  for a group that has one.
+- **Recovery.** A group that stops is within that day's allowance after `days_to_recover` days, and
+  not before, and then stays within it, whatever the others do. That's if its past charges, its
+  share, the settings, the counts and the ratings stay as they are. Any usage fades to nothing in
+  the end.
+- **Two panics can't happen:** withdrawing a job that wasn't booked, and charging or counting
+  cores on a day that has no rating.
 
 The proofs take the store's own code on trust. The first two rules about routes, and the two panics,
 are proved for data that began empty and was written by these routes, and nothing rereads old data
@@ -152,16 +163,17 @@ on billed cores and the two on who may change what are checked too.
 
 The proofs stop at the routes' own code: reading a request, passing on the right group, date and
 settings, and writing the reply. That is compared with a plain model, on generated histories in
-which the shares, the capacity and the fade change too. Finding out who is calling is only tested.
+which the shares, the counts, `CAPACITY` and the fade change too. Finding out who is calling, ending
+a delivery at today and the order of `uncounted` are only tested.
 
 Tests also cover who may read what, and that no reply tells others what a site's jobs were, or tells
 another group or a scheduler where a group ran. Faded usage is shown to every key, so those tests
 keep it the same, and someone who watches it may still infer something. They cover that a report is
-saved whole or not at all, and that reports and withdrawals survive crashes, disk faults and races.
-Others run the server on data that the 2,000 MB release saved, and try a bad name or date in every
-route's path. That a refused request changes nothing is the store's doing, and is only tested.
-A script runs the built server with 1,000 groups, 1,000 sites and the largest report. Another fills
-its memory, and sees that each read still gives the same answer.
+saved whole or not at all, and that reports, withdrawals and counts survive crashes, disk faults and
+races. Others run the server on data that the 2,000 MB release saved, and try a bad name or date in
+every route's path. That a refused request changes nothing is the store's doing, and is only tested.
+A script runs the built server with 1,000 groups, 1,000 sites, the largest report and the largest
+capacity. Another fills its memory, and sees that each read still gives the same answer.
 
 ## Size
 
@@ -172,3 +184,7 @@ Reports of 1,000 jobs were saved at about 70,000 jobs a second. Jobs are kept on
 A ranking also reads every site's ratings once for each group. With 1,000 groups, and 1,000 sites of
 120 ratings each, that took 2 s. It may take up to 30 s. Once three quarters of the memory limit
 (`STET_MEMORY`) is in use, reports and long statements may get 507 or 503, but rankings go on.
+
+No allowance is stored either. A ranking reads every count, and works out each group's allowance day
+by day from the earliest. With 1,000 groups, and 1,000 sites of 120 counts each that go back to 1970,
+that added 1 s. One group's standing or one day's capacity then took 0.03 s.
