@@ -22,8 +22,8 @@ None. The owner's answers are under "Decided", below.
 10. A stored job's billed cores never change, and withdrawing it takes back exactly what it added,
     whichever rule it came in under.
 11. A request that's refused changes nothing.
-12. What a site's delivery shows as charged for a day is exactly what the groups' statements show for
-    that site and day.
+12. What a site's delivery shows as charged for a day is exactly what the groups' statements show
+    for that site and day.
 13. A count of cores changes no charge and no faded usage, and never causes a job to be refused.
 
 ## Other rules
@@ -59,17 +59,17 @@ SPEC.md is a brief, so the owner settled these. README.md has the formulas.
 - A job has at most 1,000,000 cores, 2,000,000,000 MB and 366 days, and starts in 1970 or later.
   `memory_mb` is for the whole job. A fraction of a second in `started_at` is dropped.
 - A report gets 409 `id_reused` if a job's id was used for a different job. It gets 422 for an
-  `unknown_group`, for a job that ends after the server's clock (`not_finished`), for one that starts
-  before the site's first rating (`no_rating`), and if one group's day at the site would pass 2^56
-  core-seconds (`too_much_usage`). The first of these that applies is the one given, and none
+  `unknown_group`, for a job that ends after the server's clock (`not_finished`), for one that
+  starts before the site's first rating (`no_rating`), and if one group's day at the site would pass
+  2^56 core-seconds (`too_much_usage`). The first of these that applies is the one given, and none
   applies to an exact repeat of a stored job.
 - A withdrawn job's id is free again, so a report that's resent afterward is charged again.
 - A job that's reported late has already faded from the days that it ran. One that's still running
   isn't known yet, so a recovery date leaves it out.
 - A rating may be dated in the future.
-- A count is 0 to 1,000,000 cores, and is dated in 1970 or later. Its `PUT` gets 404 for an unknown or
-  badly named site, then 400 for its date, then 400 for its body, and then 422 `no_rating` if it's
-  dated before the site's first rating.
+- A count is 0 to 1,000,000 cores, and is dated in 1970 or later. Its `PUT` gets 404 for an unknown
+  or badly named site, then 400 for its date, then 400 for its body, and then 422 `no_rating` if
+  it's dated before the site's first rating.
 - A count of 0 is a count: its site is no longer `uncounted`, and if it's the earliest, it ends the
   days of `CAPACITY`.
 - A delivery's totals are those of the days that it lists, so they leave out days that are ahead. A

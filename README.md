@@ -36,8 +36,8 @@ and a site with no count yet adds nothing. So see that `uncounted` is empty:
     api /capacity/$soon
 
 The server opens data from earlier releases, including the one that billed a core for each 2,000 MB,
-and changes no charge. Until there's a count, it changes no standing either. An earlier release can't
-open the data afterward, so take a backup first if you may want to go back.
+and changes no charge. Until there's a count, it changes no standing either. An earlier release
+can't open the data afterward, so take a backup first if you may want to go back.
 
 ## Routes
 
@@ -75,16 +75,16 @@ up its site. The other routes only look things up, and give 404.
 The common unit is one second of a core whose speed is 1. Amounts have two decimal places, and are
 sent as strings so that no JSON reader rounds them. Days are in UTC.
 
-- **Billed cores** are a job's cores, or its memory ÷ 2,048 MB rounded up, whichever is more. They're
-  fixed when the job is accepted, whenever it ran.
+- **Billed cores** are a job's cores, or its memory ÷ 2,048 MB rounded up, whichever is more.
+  They're fixed when the job is accepted, whenever it ran.
 - **Earlier jobs,** which were accepted when a core came with 2,000 MB, keep the billed cores that
   they had. Sending one again is still a repeat, a corrected rating reprices it at those cores, and
   withdrawing it takes back just what it added. If it's sent again after that, it gets today's rule.
 - **A day's charge** is billed cores × the seconds run that day × the site's speed that day. It's
   never rounded.
 - **Faded usage** is yesterday's less `DAILY_FADE`, rounded down, plus today's charges.
-- **A day's capacity** is `CAPACITY` before the earliest count at any site. From that day on, it's the
-  sum over the sites of that day's cores × that day's speed, but at least 1.
+- **A day's capacity** is `CAPACITY` before the earliest count at any site. From that day on, it's
+  the sum over the sites of that day's cores × that day's speed, but at least 1.
 - **The allowance** is the faded usage that a group would have by using just its present share every
   day. Before the earliest count, it's share × `CAPACITY` × 86,400 ÷ `DAILY_FADE`, with both
   percentages as fractions. From that day on, it's yesterday's less `DAILY_FADE`, rounded down, plus
@@ -124,19 +124,19 @@ Of the functions that the routes call:
   group that never ran there keeps its faded usage.
 - **Counts.** A count is saved unless its site has no rating that day. It changes no charge and no
   faded usage, and has no bearing on whether a job is refused.
-- **Capacity.** Each day's capacity, past or future, is what the formula above gives, and `uncounted`
-  has just the sites with a rating but no count yet. With no counts, the allowance is the one that
-  `CAPACITY` gives.
+- **Capacity.** Each day's capacity, past or future, is what the formula above gives, and
+  `uncounted` has just the sites with a rating but no count yet. With no counts, the allowance is
+  the one that `CAPACITY` gives.
 - **Deliveries.** A delivery has just the days on which the site offered or charged anything, in
   order, and their exact totals. A day's `charged` is the sum over all groups of the very charges
   that their statements have for that site and day.
 - **What's shown.** A month's statement has each of those charges once, and their exact total. Faded
   usage is the same charges, added over all sites and faded as above. The allowance, priority, rank
   and throttle are what the formulas above give.
-- **Ranks.** The ranking lists every group that it's given, best first. Of two with equal shares, the
-  one with less usage ranks higher, and with equal usage too they tie. With no more usage, a larger
-  share never ranks lower, and any share ranks above none. A group that has a share and is within
-  its allowance ranks above every group that's 0.001% or more over its own.
+- **Ranks.** The ranking lists every group that it's given, best first. Of two with equal shares,
+  the one with less usage ranks higher, and with equal usage too they tie. With no more usage, a
+  larger share never ranks lower, and any share ranks above none. A group that has a share and is
+  within its allowance ranks above every group that's 0.001% or more over its own.
 - **Throttles.** A group whose charges were within its present share of each day's capacity isn't
   throttled, however the grid grew or shrank. A throttle is never above the share, and is never 0
   for a group that has one.
@@ -186,5 +186,5 @@ A ranking also reads every site's ratings once for each group. With 1,000 groups
 (`STET_MEMORY`) is in use, reports and long statements may get 507 or 503, but rankings go on.
 
 No allowance is stored either. A ranking reads every count, and works out each group's allowance day
-by day from the earliest. With 1,000 groups, and 1,000 sites of 120 counts each that go back to 1970,
-that added 1 s. One group's standing or one day's capacity then took 0.03 s.
+by day from the earliest. With 1,000 groups, and 1,000 sites of 120 counts each that go back to
+1970, that added 1 s. One group's standing or one day's capacity then took 0.03 s.
