@@ -2,14 +2,20 @@
 
 ## Open questions
 
-None. The owner's answers are under "Decided", below.
+- **Is an id still taken once its plain name is withdrawn, while a rerun of it is stored?** Say that
+  j1 is withdrawn and j1~2 is left. Sending j1~2's job again has to be a repeat, by rule 4. A
+  different job that overlaps j1~2 gets 409 too, since it's most likely that same run with other
+  figures. One that overlaps no run is stored as j1, and isn't listed in `reruns`.
+
+The owner's earlier answers are under "Decided", below.
 
 ## Rules that must always hold
 
 1. Of two groups with equal shares, the one with less faded usage never ranks lower.
 2. A long job is spread over the days it ran, and those pieces sum exactly to its total.
 3. Correcting a site's rating changes only that site's charges.
-4. A job that was accepted is charged once, however often it's sent and whatever crashes.
+4. A job that was accepted is charged once, however often it's sent and whatever crashes. That goes
+   for a rerun too, whichever other runs have been withdrawn.
 5. A group whose charges were, each day, within its present share of that day's capacity is never
    throttled, however the grid grew or shrank.
 6. A group that stops now recovers on the day that it was told, no sooner and no later, if its past
@@ -25,6 +31,8 @@ None. The owner's answers are under "Decided", below.
 12. What a site's delivery shows as charged for a day is exactly what the groups' statements show
     for that site and day.
 13. A count of cores changes no charge and no faded usage, and never causes a job to be refused.
+14. A rerun is charged just what it would be under an id of its own, to the group that it names.
+15. Accepting or withdrawing one run changes no other run.
 
 ## Other rules
 
@@ -58,12 +66,16 @@ SPEC.md is a brief, so the owner settled these. README.md has the formulas.
   give it a share of 0: it then ranks last, and any usage throttles it to 0.
 - A job has at most 1,000,000 cores, 2,000,000,000 MB and 366 days, and starts in 1970 or later.
   `memory_mb` is for the whole job. A fraction of a second in `started_at` is dropped.
-- A report gets 409 `id_reused` if a job's id was used for a different job. It gets 422 for an
-  `unknown_group`, for a job that ends after the server's clock (`not_finished`), for one that
-  starts before the site's first rating (`no_rating`), and if one group's day at the site would pass
-  2^56 core-seconds (`too_much_usage`). The first of these that applies is the one given, and none
-  applies to an exact repeat of a stored job.
-- A withdrawn job's id is free again, so a report that's resent afterward is charged again.
+- A job is compared with every stored run of its id at its site: the one under the id itself, and
+  those under `~2` to `~100`. If it's exactly the same as any, it's a repeat. Times are compared in
+  whole seconds.
+- A report gets 409 `id_reused` if a job overlaps a different run of its id or starts when one does,
+  or if the id has no name left. It gets 422 for an `unknown_group`, for a job that ends after the
+  server's clock (`not_finished`), for one that starts before the site's first rating (`no_rating`),
+  and if one group's day at the site would pass 2^56 core-seconds (`too_much_usage`). The first of
+  these that applies is the one given, and none applies to an exact repeat of a stored run.
+- A withdrawn run's name is free again, so a report that's resent afterward is charged again, under
+  the first name that's free then. A name has one spelling, so j1~1 and j1~02 get 404.
 - A job that's reported late has already faded from the days that it ran. One that's still running
   isn't known yet, so a recovery date leaves it out.
 - A rating may be dated in the future.
