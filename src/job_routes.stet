@@ -21,7 +21,8 @@ const id_letters = ascii_set_where(c => {
   c is 'a'..='z' | 'A'..='Z' | '0'..='9' | '-' | '_' | '.' | ':' | '#' | '@'
 })
 
-// A site's own name for a job. It has to work as a part of a path, which ".." wouldn't.
+// A site's own name for a job. It has to work as a part of a path, which ".." wouldn't. It has
+// no "~", which is kept for the names of reruns.
 type JobId = Text
   where 1 <= it.size <= 200 and it.bytes.all(c => id_letters.has(c)) and not it.starts_with("."),
     "must be 1 to 200 letters, digits and -_.:#@, and not begin with a dot"
@@ -37,7 +38,7 @@ data ReportedJob {
 
 type ReportedJobs = List<ReportedJob> where it.size <= 1000
 data Report is Json { jobs: ReportedJobs }
-data Receipt is Json { recorded: Int = 0, repeated: Int = 0 }
+data Receipt is Json { recorded: Int = 0, repeated: Int = 0, reruns: List<Text> = [] }
 
 // The whole report is saved or none of it is, so a site can always just send it again.
 fn report_jobs(caller: SignedIn<Text>, request: Request, site: Name, report: Report) -> Response {
@@ -59,7 +60,10 @@ fn report_jobs(caller: SignedIn<Text>, request: Request, site: Name, report: Rep
       }
 
       match outcome {
-        :recorded => receipt.recorded += 1
+        :recorded(name) => {
+          receipt.recorded += 1
+          if name != reported.id { receipt.reruns.push(name) }
+        }
         :repeated => receipt.repeated += 1
       }
     }

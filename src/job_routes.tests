@@ -8,13 +8,14 @@ test "a job is recorded once, however often it's sent" {
   with_server(() => {
     set_up_grid()
     cern = new_key("sites/cern")
-    expect report(cern, "cern", [SentJob {}, SentJob {}]).body == `{"recorded":1,"repeated":1}`
+    expect report(cern, "cern", [SentJob {}, SentJob {}]).body
+      == `{"recorded":1,"repeated":1,"reruns":[]}`
     kill()
     start([])
-    expect report(cern, "cern", [SentJob {}]).body == `{"recorded":0,"repeated":1}`
+    expect report(cern, "cern", [SentJob {}]).body == `{"recorded":0,"repeated":1,"reruns":[]}`
 
     // Each site has its own ids.
-    expect report(admin(), "ral", [SentJob {}]).body == `{"recorded":1,"repeated":0}`
+    expect report(admin(), "ral", [SentJob {}]).body == `{"recorded":1,"repeated":0,"reruns":[]}`
   })
 }
 

@@ -64,6 +64,11 @@ pub fn Job.repeats(self, earlier: Job) -> Bool {
   Job { ..self, billed_cores: earlier.billed_cores } == earlier
 }
 
+// Whether the two can't be different runs of one job.
+pub fn Job.clashes_with(self, other: Job) -> Bool {
+  @start == other.start or (@start < other.end() and other.start < @end())
+}
+
 pub fn Job.end(self) -> Int { @start + @seconds }
 
 pub fn Job.first_day(self) -> Day { @start / seconds_per_day }

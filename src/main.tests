@@ -10,6 +10,7 @@ import ./scenes { admin, report, SentJob, set_count, set_rating, set_share, with
 type Team = atlas | cms | lhcb
 type Lab = cern | ral
 type JobNumber = Int where 0 <= it <= 7
+type RunNumber = Int where 1 <= it <= 3
 type DaysAgo = Int where 0 <= it <= 45
 type DaysAgoOrAhead = Int where -15 <= it <= 45
 type Hour = Int where 0 <= it <= 23
@@ -48,7 +49,7 @@ data Work {
 
 type Step =
   | run(Lab, JobNumber, Work)
-  | withdraw(Lab, JobNumber)
+  | withdraw(Lab, JobNumber, RunNumber)
   | rate(Lab, DaysAgoOrAhead, SpeedUnits)
   | unrate(Lab, DaysAgoOrAhead)
   | count(Lab, DaysAgoOrAhead, OfferedCores)
@@ -70,7 +71,7 @@ type Model {
   today: Int = march_1,
   grid: Grid = usual_grid,
   shares: Map<Team, Int> = Map(),
-  jobs: Map<(Lab, Int), ModelJob> = Map(),
+  jobs: Map<(Lab, Int, Int), ModelJob> = Map(),  // By site, id and run.
   speeds: Map<(Lab, Int), Int> = Map(),
   counts: Map<(Lab, Int), Int> = Map(),
 }
@@ -121,7 +122,7 @@ fn Model.charge(self, lab: Lab, job: ModelJob, day: Int) -> Int {
 
 fn Model.charged_at(self, lab: Lab, team: Team, day: Int) -> Int {
   var total = 0
-  for (ran_at, _), job in @jobs {
+  for (ran_at, _, _), job in @jobs {
     if ran_at == lab and job.team == team { total += @charge(lab, job, day) }
   }
 
@@ -161,9 +162,9 @@ fn decimal(hundredths: Int) -> Text { "{hundredths / 100}.{(hundredths % 100).ze
 fn Model.take_step(edit self, step: Step) {
   match step {
     :run(lab, number, work) => @run(lab, number, work)
-    :withdraw(lab, number) => {
-      existed = @jobs.swap_remove((lab, number)) is not none
-      reply = admin().delete("/sites/{lab}/jobs/{number}")
+    :withdraw(lab, number, run) => {
+      existed = @jobs.swap_remove((lab, number, run)) is not none
+      reply = admin().delete("/sites/{lab}/jobs/{run_name(number, run)}")
       expect reply.status() == if existed { 204 } else { 404 }
     }
     :rate(lab, ago, speed) => {
@@ -229,15 +230,29 @@ fn Model.run(edit self, lab: Lab, number: Int, work: Work) {
     seconds: work.seconds,
   }
 
-  status = report(admin(), lab.name, [sent]).status()
-  if @jobs.get((lab, number)) is some(earlier) {
-    expect status == if earlier == job { 200 } else { 409 }
+  reply = report(admin(), lab.name, [sent])
+  runs = @jobs.filter_map((key, run) => if (key.0, key.1) == (lab, number) { run } else { none })
+  if runs.has(job) {
+    expect reply.body == `{"recorded":0,"repeated":1,"reruns":[]}`
+  } else if not runs.all(run => run.is_over_before(job) or job.is_over_before(run)) {
+    expect reply.status() == 409
   } else if work.ended == 0 and work.hour > 9 {
-    expect status == 422
+    expect reply.status() == 422
   } else {
-    expect status == 200
-    @jobs[(lab, number)] = job
+    var run = 1  // No history here is long enough to run out of names.
+    while @jobs.has((lab, number, run)) { run += 1 }
+    @jobs[(lab, number, run)] = job
+    expect reply.int_at("recorded") == 1 and reply.int_at("repeated") == 0
+    expect reply.json_at("reruns") == if run == 1 { "[]" } else { "[\"{number}~{run}\"]" }
   }
+}
+
+fn ModelJob.is_over_before(self, later: ModelJob) -> Bool {
+  @start < later.start and @end <= later.start
+}
+
+fn run_name(number: Int, run: Int) -> Text {
+  if run == 1 { "{number}" } else { "{number}~{run}" }
 }
 
 fn Model.check_standings(self) {
@@ -283,10 +298,11 @@ fn check_standing(reply: Reply, path: Str, standing: Standing) {
 }
 
 fn Model.check_charges(self) {
-  for (lab, number), job in @jobs {
+  for (lab, number, run), job in @jobs {
     var total = 0
     for day in first_day..=@today { total += @charge(lab, job, day) }
-    expect admin().get("/sites/{lab}/jobs/{number}").text_at("total") == decimal(total)
+    reply = admin().get("/sites/{lab}/jobs/{run_name(number, run)}")
+    expect reply.text_at("total") == decimal(total) and reply.text_at("group") == job.team.name
   }
 
   for team in Team.all {
@@ -413,7 +429,7 @@ fn busy_history() -> List<Step> {
     }
 
     steps.push(match rng.below(12) {
-      0 => :withdraw(lab, number)
+      0 => :withdraw(lab, number, 1)
       1 | 2 => :rate(lab, ago, 1 + rng.below(2000))
       3 => :unrate(lab, ago)
       4 => :pass(rng.below(4))

@@ -1,9 +1,11 @@
 // Accepting a site's report of a finished job, and taking one back.
 import ./jobs { Job }
 import ./ledger { part_of }
+import ./runs
 import ./state { State }
 
-pub type Outcome = recorded | repeated
+// A job that's recorded has the name that it was stored under.
+pub type Outcome = recorded(Text) | repeated
 pub type Refusal = id_reused | unknown_group | not_finished | no_rating | too_much_usage
 
 // Why NOTES.md says that this report has to be refused, or none if it has to be accepted.
@@ -33,21 +35,22 @@ pub fn record(edit state: State, site: Text, id: Text, job: Job, now: Int) -> Ou
 
   claim changes_only_job(state, old state, site, id)
   claim if succeeds and (old state).is_valid() { state.is_valid() }
-  claim if succeeds and result is :recorded { state.jobs.row((site, id)) == job }
+  claim if succeeds and result is :recorded(name) { state.jobs.row((site, name)) == job }
   claim if succeeds {
     (result is :repeated) == ((old state).jobs.row((site, id)) is not none)
   }
 
   claim if succeeds and result is :repeated { identical(state, old state) }
-  claim if succeeds and result is :recorded {
+  claim if succeeds and result is :recorded(_) {
     every g: Text, s: Text, d: Int {
       state.ledger.used(g, s, d) == (old state).ledger.used(g, s, d) + part_of(job, site, g, s, d)
     }
   }
 
-  if state.jobs.get((site, id)) is some(earlier) {
-    if not job.repeats(earlier) { fail Refusal.id_reused }
-    return :repeated
+  name = match runs.place_for(state, site, id, job) {
+    :already_stored => return :repeated
+    :no_place => fail Refusal.id_reused
+    :free(free) => free
   }
 
   if not state.groups.has(job.group) { fail Refusal.unknown_group }
@@ -55,8 +58,8 @@ pub fn record(edit state: State, site: Text, id: Text, job: Job, now: Int) -> Ou
   if state.sites.get(site)?.speed_on(job.first_day()) is none { fail Refusal.no_rating }
 
   state.ledger.book(site, job) catch _ { fail Refusal.too_much_usage }
-  state.jobs.insert((site, id), job)
-  :recorded
+  state.jobs.insert((site, name), job)
+  :recorded(name)
 }
 
 // Forgets a job that was reported by mistake. Returns false if there's no such job.

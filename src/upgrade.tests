@@ -32,7 +32,8 @@ fn january_total() -> Text {
 test "an earlier job keeps its billed cores, and is still told from a different one" {
   with_earlier_data(() => {
     expect billed("old") == (2, "72000.00") and january_total() == "72000.00"
-    expect report(admin(), "cern", [two_gigabytes("old")]).body == `{"recorded":0,"repeated":1}`
+    expect report(admin(), "cern", [two_gigabytes("old")]).body
+      == `{"recorded":0,"repeated":1,"reruns":[]}`
 
     smaller = report(admin(), "cern", [SentJob { ..two_gigabytes("old"), memory_mb: 2000 }])
     expect smaller.status() == 409 and smaller.text_at("error") == "id_reused"

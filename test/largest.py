@@ -32,6 +32,10 @@ def call(method, path, body=None):
     return json.loads(text)
 
 
+def receipt(recorded=0, repeated=0, reruns=()):
+    return {"recorded": recorded, "repeated": repeated, "reruns": list(reruns)}
+
+
 def largest_job(group, started_at):
     return {
         "id": str(group).zfill(200),
@@ -52,12 +56,12 @@ try:
         call("PUT", f"/groups/g{group}", {"share": 0.1})
     for site in range(SITES):
         call("PUT", f"/sites/s{site}/ratings/1970-01-01", {"speed": SPEED})
-    assert call("POST", "/sites/s0/jobs", report) == {"recorded": GROUPS, "repeated": 0}
+    assert call("POST", "/sites/s0/jobs", report) == receipt(recorded=GROUPS)
 
     server.kill()
     server.wait()
     server = start()
-    assert call("POST", "/sites/s0/jobs", report) == {"recorded": 0, "repeated": GROUPS}
+    assert call("POST", "/sites/s0/jobs", report) == receipt(repeated=GROUPS)
 
     job = call("GET", "/sites/s0/jobs/" + report["jobs"][0]["id"])
     pieces = sum(Decimal(piece["charge"]) for piece in job["charges"])

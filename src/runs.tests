@@ -1,0 +1,143 @@
+// Reruns, as a site sees them on the real server.
+import server/scenarios { kill, Reply, start }
+import ./scenes { admin, new_key, report, SentJob, with_january_grid }
+
+with scenarios
+
+const a = SentJob { cores: 8, started_at: "2027-01-05T00:00:00Z", seconds: 3600 }
+const b = SentJob { cores: 8, started_at: "2027-01-05T23:00:00Z", seconds: 7200 }
+
+const c = SentJob {
+  group: "cms",
+  cores: 1,
+  memory_mb: 4096,
+  started_at: "2027-01-04T12:00:00Z",
+  seconds: 600,
+}
+
+fn minute_from(started_at: Str) -> SentJob { SentJob { cores: 8, started_at, seconds: 60 } }
+
+fn send(jobs: [SentJob]) -> Reply { report(admin(), "cern", jobs) }
+
+fn stored(name: Str) -> Reply { admin().get("/sites/cern/jobs/{name}") }
+
+fn withdraw(name: Str) {
+  expect admin().delete("/sites/cern/jobs/{name}").status() == 204
+}
+
+fn atlas_total() -> Text {
+  admin().get("/groups/atlas/charges/2027-01").text_at("total")
+}
+
+fn expect_reused(job: SentJob) {
+  reply = send([job])
+  expect reply.status() == 409 and reply.text_at("error") == "id_reused"
+}
+
+test "a rerun is stored under a name of its own, and both runs are charged" {
+  with_january_grid(() => {
+    expect send([a]).body == `{"recorded":1,"repeated":0,"reruns":[]}`
+    expect send([b]).body == `{"recorded":1,"repeated":0,"reruns":["j1~2"]}`
+    for _ in 0..2 {
+      expect stored("j1").text_at("total") == "288000.00"
+      rerun = stored("j1~2")
+      expect rerun.text_at("id") == "j1~2" and rerun.int_at("charges.size") == 2
+      for at, date in ["2027-01-05", "2027-01-06"] {
+        expect rerun.text_at("charges.{at}.date") == date
+        expect rerun.text_at("charges.{at}.charge") == "288000.00"
+      }
+
+      expect atlas_total() == "864000.00"
+      expect admin().get("/groups/atlas").text_at("faded_usage") == "725760.00"
+      kill()
+      start([])
+    }
+  })
+}
+
+test "a rerun may be in the same report, be the earlier run, and be another group's" {
+  with_january_grid(() => {
+    expect send([a, b, c]).body == `{"recorded":3,"repeated":0,"reruns":["j1~2","j1~3"]}`
+    third = stored("j1~3")
+    expect third.text_at("group") == "cms" and third.int_at("billed_cores") == 2
+    expect third.text_at("total") == "12000.00"
+    expect admin().get("/sites/cern/delivery/2027-01").text_at("charged") == "876000.00"
+  })
+}
+
+test "a rerun may start as the other run ends, and no sooner" {
+  with_january_grid(() => {
+    _ = send([a])
+    expect_reused(minute_from("2027-01-05T00:59:59Z"))
+    expect_reused(SentJob { ..a, cores: 16 })
+    expect send([minute_from("2027-01-05T01:00:00Z")]).json_at("reruns") == `["j1~2"]`
+    expect stored("j1~2").text_at("total") == "4800.00"
+  })
+}
+
+test "a rerun is checked as any new job is, and a report can't name it" {
+  with_january_grid(() => {
+    _ = send([a])
+    alone = send([SentJob { ..b, group: "dune" }])
+    expect alone.status() == 422 and alone.text_at("error") == "unknown_group"
+    with_another = send([b, SentJob { ..a, id: "j2", group: "dune" }])
+    expect with_another.status() == 422 and with_another.text_at("field") == "jobs[1]"
+    expect send([minute_from("2027-01-08T00:00:00Z")]).text_at("error") == "not_finished"
+    expect send([minute_from("2026-11-30T00:00:00Z")]).text_at("error") == "no_rating"
+    expect send([SentJob { ..b, id: "j1~2" }]).status() == 400
+    expect stored("j1~2").status() == 404
+  })
+}
+
+test "withdrawing a run frees its name, and leaves the others under theirs" {
+  with_january_grid(() => {
+    _ = send([a, b, c])
+    third = stored("j1~3").body
+    withdraw("j1~2")
+    expect atlas_total() == "288000.00" and stored("j1~3").body == third
+
+    expect send([minute_from("2027-01-06T12:00:00Z")]).json_at("reruns") == `["j1~2"]`
+    second = stored("j1~2").body
+    withdraw("j1")
+    expect stored("j1").status() == 404
+    expect stored("j1~2").body == second and stored("j1~3").body == third
+    expect atlas_total() == "4800.00"
+  })
+}
+
+test "each site has its own runs, which only it may read or withdraw" {
+  with_january_grid(() => {
+    _ = send([a])
+    expect report(admin(), "ral", [b]).json_at("reruns") == "[]"
+    expect admin().get("/sites/ral/jobs/j1").text_at("total") == "720000.00"
+
+    _ = send([c])
+    for other in [new_key("sites/ral"), new_key("groups/cms")] {
+      expect other.get("/sites/cern/jobs/j1~2").status() == 403
+      expect other.delete("/sites/cern/jobs/j1~2").status() == 403
+    }
+
+    cern = new_key("sites/cern")
+    expect cern.get("/sites/cern/jobs/j1~2").text_at("group") == "cms"
+    expect cern.delete("/sites/cern/jobs/j1~2").status() == 204
+  })
+}
+
+// Runs of a minute each, which start an hour apart.
+fn hourly(id: Str, count: Size) -> List<SentJob> {
+  List.filled_by(count, hour => {
+    SentJob { ..minute_from("{Moment.from_seconds(1_798_761_600 + hour * 3600)}"), id }
+  })
+}
+
+test "the longest id has room for 100 runs, and no more" {
+  with_january_grid(() => {
+    id = "x".repeat(200)
+    receipt = send(hourly(id, 100))
+    expect receipt.int_at("recorded") == 100 and receipt.int_at("reruns.size") == 99
+    expect receipt.text_at("reruns.98") == "{id}~100"
+    expect stored(id).text_at("started_at") == "2027-01-01T00:00:00.000Z"
+    expect stored("{id}~100").text_at("id") == "{id}~100"
+    expect_reused(SentJob { ..minute_from("2027-01-06T12:00:00Z"), id })
+  })
+}
