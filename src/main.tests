@@ -482,3 +482,29 @@ test "the server agrees with a plain model while the sites grow, shrink and go d
 
   compare_with_model(Grid { capacity: 30, fade: each(37, 1000, 10_000) }, steps)
 }
+
+// Runs are whole hours on one day, so they often touch, overlap or start together.
+test "the server agrees with a plain model while one job is rerun, resent and withdrawn"
+    with scenarios {
+  set_time_limit(5m)
+  var rng = random.new(17), steps = List<Step>()
+  for at in 0..100 {
+    lab = Lab.all[rng.below(2)]
+    work = Work {
+      team: Team.all[rng.below(3)],
+      cores: 1 + rng.below(12),
+      memory: rng.below(9000),
+      ended: 1,
+      hour: rng.below(10),
+      seconds: rng.below(3) * 3600,
+    }
+
+    steps.push(match rng.below(4) {
+      0 => :withdraw(lab, 1, 1 + rng.below(3))
+      1 if at > 0 => steps[rng.below(at)]
+      else => :run(lab, 1, work)
+    })
+  }
+
+  compare_with_model(usual_grid, steps)
+}

@@ -1,4 +1,5 @@
 // Reruns, as a site sees them on the real server.
+import tasks
 import server/scenarios { kill, Reply, start }
 import ./scenes { admin, new_key, report, SentJob, with_january_grid }
 
@@ -139,5 +140,99 @@ test "the longest id has room for 100 runs, and no more" {
     expect stored(id).text_at("started_at") == "2027-01-01T00:00:00.000Z"
     expect stored("{id}~100").text_at("id") == "{id}~100"
     expect_reused(SentJob { ..minute_from("2027-01-06T12:00:00Z"), id })
+  })
+}
+
+test "an id with no name left still takes repeats, and takes a new run once any is withdrawn" {
+  (freed, listed) = each<(Str, Str)>(("j1", "[]"), ("j1~10", `["j1~10"]`), ("j1~100", `["j1~100"]`))
+  with_january_grid(() => {
+    _ = send(hourly("j1", 100))
+    expect send(hourly("j1", 100)).body == `{"recorded":0,"repeated":100,"reruns":[]}`
+    expect_reused(SentJob { ..b, group: "dune" })  // This comes ahead of `unknown_group`.
+
+    withdraw(freed)
+    expect send([b]).json_at("reruns") == listed and stored(freed).int_at("seconds") == 7200
+  })
+}
+
+test "a run that's sent again is a repeat, whichever others have been withdrawn" {
+  is_withdrawn = [each(false, true), each(false, true), each(false, true)]
+  with_january_grid(() => {
+    expect send([a, b, b, c, a]).body == `{"recorded":3,"repeated":2,"reruns":["j1~2","j1~3"]}`
+    var kept = List<SentJob>()
+    for at, name in ["j1", "j1~2", "j1~3"] {
+      if is_withdrawn[at] { withdraw(name) } else { kept.push([a, b, c][at]) }
+    }
+
+    delivery = admin().get("/sites/cern/delivery/2027-01").body
+    expect send(kept).body == "\{\"recorded\":0,\"repeated\":{kept.size},\"reruns\":[]}"
+    expect admin().get("/sites/cern/delivery/2027-01").body == delivery
+
+    expect send([a, b, c]).int_at("recorded") == 3 - kept.size
+    expect admin().get("/sites/cern/delivery/2027-01").text_at("charged") == "876000.00"
+  })
+}
+
+test "a job can't overlap a rerun, even once the first run is withdrawn" {
+  with_january_grid(() => {
+    _ = send([a, b])
+    for is_withdrawn in [false, true] {
+      if is_withdrawn { withdraw("j1") }
+      expect_reused(SentJob { ..b, cores: 16 })
+      expect_reused(minute_from("2027-01-05T22:59:01Z"))
+      expect_reused(minute_from("2027-01-06T00:59:59Z"))
+    }
+
+    expect send([c]).body == `{"recorded":1,"repeated":0,"reruns":[]}`
+    expect stored("j1").text_at("group") == "cms"
+  })
+}
+
+test "a run of no length can't start with another run, or during it" {
+  with_january_grid(() => {
+    instant = SentJob { ..a, started_at: "2027-01-05T01:00:00Z", seconds: 0 }
+    expect send([a, instant]).json_at("reruns") == `["j1~2"]`
+    expect_reused(SentJob { ..a, seconds: 0 })
+    expect_reused(SentJob { ..instant, started_at: "2027-01-05T00:30:00Z" })
+    expect_reused(SentJob { ..instant, cores: 1 })
+    expect_reused(SentJob { ..instant, started_at: "2027-01-05T01:00:00.9Z", seconds: 60 })
+  })
+}
+
+test "ids that begin alike share no runs, and a name has one spelling" {
+  with_january_grid(() => {
+    for id in ["j10", "j", "j1z", "j1", "J1"] {
+      receipt = send([SentJob { ..a, id }, SentJob { ..b, id }])
+      expect receipt.int_at("recorded") == 2 and receipt.json_at("reruns") == "[\"{id}~2\"]"
+    }
+
+    expect stored("j1%7E2").text_at("id") == "j1~2"
+    for name in ["j1~", "j1~1", "j1~02"] { expect stored(name).status() == 404 }
+  })
+}
+
+test "when runs are sent at once, each is stored once, under a name of its own" {
+  with_january_grid(() => {
+    reports = [[a, b], [b, c], [c, a]]
+    replies = simulate(only: [], () => tasks.map_index(3, i => send(reports[i])))
+    expect replies.sum(reply => reply.int_at("recorded")) == 3
+    expect replies.sum(reply => reply.int_at("reruns.size")) == 2
+    expect ["j1", "j1~2", "j1~3"].map(name => stored(name).int_at("seconds")).sorted()
+      == [600, 3600, 7200]
+  })
+}
+
+test "whatever fails, a rerun that's retried while the first run is withdrawn is charged once" {
+  set_time_limit(5m)
+  with_january_grid(() => {
+    _ = send([a])
+    replies = simulate(() => tasks.map_index(2, i => {
+      if i == 0 { send([b]) } else { admin().delete("/sites/cern/jobs/j1") }
+    }))
+
+    expect send([b]).int_at("repeated") == 1 or replies[0].end is not :status(200)
+    has_a = ["j1", "j1~2"].any(name => stored(name).contains(`"seconds":3600`))
+    expect not has_a or replies[1].end is not :status(204)
+    expect atlas_total() == if has_a { "864000.00" } else { "576000.00" }
   })
 }

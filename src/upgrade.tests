@@ -73,6 +73,15 @@ test "an earlier job is repriced and withdrawn at its old billed cores, and rese
   })
 }
 
+test "an earlier job's rerun gets the new rule, and leaves the job at its old billed cores" {
+  with_earlier_data(() => {
+    rerun = SentJob { ..two_gigabytes("old"), started_at: "2027-01-02T01:00:00Z" }
+    expect report(admin(), "cern", [rerun]).json_at("reruns") == `["old~2"]`
+    expect billed("old") == (2, "72000.00") and billed("old~2") == (1, "36000.00")
+    expect january_total() == "108000.00"
+  })
+}
+
 test "when an earlier job is withdrawn and resent at once, none of its old charge is left" {
   with_earlier_data(() => {
     replies = simulate(only: [], () => tasks.map_index(2, i => {
