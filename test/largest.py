@@ -9,6 +9,7 @@ from decimal import Decimal
 
 TOKEN = "a-long-token-for-the-admin"
 GROUPS = SITES = 1000
+RUNS = 100
 CORES, SECONDS, SPEED = 1_000_000, 366 * 86_400, 10_000
 
 
@@ -92,6 +93,19 @@ try:
     offered = len(delivery["days"]) * CORES * SPEED * 86_400
     assert len(delivery["days"]) >= 28 and Decimal(delivery["offered"]) == offered
     assert Decimal(delivery["charged"]) == GROUPS * offered
+
+    # The largest report again, when each of its ids has all but one of its runs already.
+    for run in range(1, RUNS):
+        earlier = {"started_at": (started_at - timedelta(hours=run)).isoformat(), "seconds": 60}
+        call("POST", "/sites/s1/jobs", {"jobs": [job | earlier for job in report["jobs"]]})
+    names = [f"{job['id']}~{RUNS}" for job in report["jobs"]]
+    assert call("POST", "/sites/s1/jobs", report) == receipt(recorded=GROUPS, reruns=names)
+
+    server.kill()
+    server.wait()
+    server = start()
+    assert call("POST", "/sites/s1/jobs", report) == receipt(repeated=GROUPS)
+    assert Decimal(call("GET", f"/sites/s1/jobs/{names[-1]}")["total"]) == CORES * SECONDS * SPEED
 
     server.terminate()
     assert server.wait(30) == 0, "the server didn't stop cleanly"
