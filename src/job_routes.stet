@@ -47,7 +47,19 @@ fn report_jobs(caller: SignedIn<Text>, request: Request, site: Name, report: Rep
     if not state.sites.has(site) { fail error.not_found() }
 
     var receipt = Receipt {}
+    spec before = state
     for index, reported in report.jobs {
+      // A report only adds jobs, each with the billed cores that are due today.
+      invariant every key: (Text, Text) {
+        if before.jobs.row(key) is some(stored) {
+          state.jobs.row(key) == stored
+        } else if state.jobs.row(key) is some(added) {
+          added.billed_cores == jobs.cores_to_bill(added.cores, added.memory_mb)
+        } else {
+          true
+        }
+      }
+
       job = job_from(reported, index)
       outcome = reporting.record(
         edit state,

@@ -10,13 +10,9 @@ pub type Refusal = id_reused | unknown_group | not_finished | no_rating | too_mu
 
 // Why NOTES.md says that this report has to be refused, or none if it has to be accepted.
 pub spec fn refusal_due(state: State, site: Text, id: Text, job: Job, now: Int) -> Refusal? {
-  if state.jobs.row((site, id)) is some(earlier) {
-    is_same = (job.group, job.cores, job.memory_mb, job.start, job.seconds)
-      == (earlier.group, earlier.cores, earlier.memory_mb, earlier.start, earlier.seconds)
-
-    return if is_same { none } else { :id_reused }
-  }
-
+  if runs.is_repeat(state, site, id, job) { return none }
+  if not runs.is_apart(state, site, id, job) { return :id_reused }
+  if runs.are_taken(state, site, id, 100) { return :id_reused }
   if state.groups.row(job.group) is none { return :unknown_group }
   if job.start + job.seconds > now { return :not_finished }
   ratings = state.sites.row(site) else return :no_rating
@@ -24,7 +20,7 @@ pub spec fn refusal_due(state: State, site: Text, id: Text, job: Job, now: Int) 
   if state.ledger.has_room_for(site, job) { none } else { :too_much_usage }
 }
 
-// Records a job and books it, unless the site has already reported the very same one. `now` is in
+// Records a job and books it, unless the site has already reported the very same run. `now` is in
 // seconds since 1970. After a failure, the caller has to discard the State.
 pub fn record(edit state: State, site: Text, id: Text, job: Job, now: Int) -> Outcome {
   claim if refusal_due(old state, site, id, job, now) is some(refusal) {
@@ -33,11 +29,32 @@ pub fn record(edit state: State, site: Text, id: Text, job: Job, now: Int) -> Ou
     succeeds
   }
 
-  claim changes_only_job(state, old state, site, id)
   claim if succeeds and (old state).is_valid() { state.is_valid() }
-  claim if succeeds and result is :recorded(name) { state.jobs.row((site, name)) == job }
   claim if succeeds {
-    (result is :repeated) == ((old state).jobs.row((site, id)) is not none)
+    (result is :repeated) == runs.is_repeat(old state, site, id, job)
+  }
+
+  claim if succeeds and result is :recorded(name) {
+    runs.is_first_free(old state, site, id, name)
+      and runs.run_named(state, site, id, name) == job
+      and changes_only_job(state, old state, site, name)
+  }
+
+  claim if fails { changes_only_job(state, old state, site, id) }
+
+  // Sending it again is a repeat, and no second of one job is ever charged under two names.
+  claim if succeeds { runs.is_repeat(state, site, id, job) }
+  claim if succeeds and result is :recorded(_) {
+    every name: Text, second: Int {
+      if runs.run_named(old state, site, id, name) is some(run) {
+        not (run.start <= second < run.end() and job.start <= second < job.end())
+      }
+    }
+  }
+
+  // No job that was stored is changed or lost.
+  claim every key: (Text, Text) {
+    if (old state).jobs.row(key) is some(stored) { state.jobs.row(key) == stored }
   }
 
   claim if succeeds and result is :repeated { identical(state, old state) }
@@ -62,7 +79,8 @@ pub fn record(edit state: State, site: Text, id: Text, job: Job, now: Int) -> Ou
   :recorded(name)
 }
 
-// Forgets a job that was reported by mistake. Returns false if there's no such job.
+// Forgets a job that was reported by mistake, and none of its other runs. `id` is the name that
+// it's stored under. Returns false if there's no such job.
 pub fn withdraw(edit state: State, site: Text, id: Text) -> Bool {
   claim result == ((old state).jobs.row((site, id)) is not none)
   claim changes_only_job(state, old state, site, id)
