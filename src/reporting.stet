@@ -42,7 +42,7 @@ pub fn record(edit state: State, site: Text, id: Text, job: Job, now: Int) -> Ou
 
   claim if fails { changes_only_job(state, old state, site, id) }
 
-  // Sending it again is a repeat, and no second of one job is ever charged under two names.
+  // Sending it again is a repeat, and it's never charged for a second that another run is.
   claim if succeeds { runs.is_repeat(state, site, id, job) }
   claim if succeeds and result is :recorded(_) {
     every name: Text, second: Int {
