@@ -53,8 +53,8 @@ Every caller sends a bearer token. An admin may use any route, and issues the ot
 | `POST /sites/:site/keys`, `/groups/:group/keys`, `/schedulers/:name/keys` | admin | Issues a key to a site, a group's leader or a scheduler. Its `token` is shown once |
 | `GET /keys`, `DELETE /keys/:id` | admin | Lists or revokes keys |
 | `POST /sites/:site/jobs` | that site | Reports up to 1,000 finished jobs, all or none. It's safe to send again |
-| `GET /sites/:site/jobs/:id` | that site | A job, with its charge for each day |
-| `DELETE /sites/:site/jobs/:id` | that site | Withdraws a wrong report |
+| `GET /sites/:site/jobs/:id` | that site | A job, or a rerun such as `j1~2`, with its charge for each day |
+| `DELETE /sites/:site/jobs/:id` | that site | Withdraws a wrong report of one run |
 | `GET /sites/:site/delivery/:month` | that site | What it `offered` (cores × speed × 86,400) and `charged` to all groups together, in total and for each of the month's `days`, up to today, on which either is above 0 |
 | `GET /rankings` | any key | Each group's `rank`, `priority` and `throttle`, best first, and today's `capacity` |
 | `GET /capacity/:date` | any key | That day's `capacity`, and the sites that are `uncounted`: they have a rating, but no count yet |
@@ -69,6 +69,29 @@ An error has a code and a message, and names the job at fault if there is one:
 The routes that create a group, a rating or a scheduler's key answer a bad name or date in the path
 with 400 `bad_request`, and say what it must be. A count's `PUT` does that for its date, but looks
 up its site. The other routes only look things up, and give 404.
+
+## Reruns
+
+If your batch system requeues a job, report each run under the job's own id. A job is a rerun if its
+id is taken at your site, and it neither overlaps a stored run of that id nor starts when one does.
+It may start just as another ends, be the earlier run, come in the same report, and have another
+group, cores or memory. It's checked and charged as any new job is.
+
+A rerun is stored under its id with the lowest free number from `~2` to `~100` added. The receipt
+counts it in `recorded`, and `reruns` names the report's new reruns, in the report's order:
+
+    {"recorded": 3, "repeated": 0, "reruns": ["j1~2", "j1~3"]}
+
+- Use that name to `GET` or `DELETE` the run. An id in a report has at most 200 characters, and
+  never a `~`.
+- A run that's sent again counts in `repeated`, and isn't charged or listed again. So if you lost
+  the receipt, find its name by reading `j1~2`, `j1~3` and so on.
+- A different job that overlaps a run of its id, or starts when one does, gets 409 `id_reused`. So
+  does one whose id already has 100 runs. To correct a run, withdraw it first.
+- Withdrawing a run leaves the others under their names. The next new run may get the name that it
+  freed, even the plain id, so read a run again before you retry its `DELETE`.
+- If you've already reported a rerun under an id that you made up, withdraw that before you send it
+  under its real one. Otherwise both are charged.
 
 ## The arithmetic
 
@@ -118,6 +141,10 @@ Of the functions that the routes call:
 - **Reports.** A well-formed job is accepted unless one of the reasons in NOTES.md applies, and then
   it's refused with that reason. Accepting it adds exactly its pieces to its own group and site.
   Accepting it again changes nothing, and withdrawing it takes exactly those pieces back.
+- **Reruns.** All of that holds whichever name a run gets, so a rerun is charged just what it would
+  be under an id of its own. A job is a repeat just if it's the same as a stored run of its id,
+  whichever others were withdrawn. A new run gets the first free name, and never overlaps a stored
+  run of its id. Accepting or withdrawing one run changes no other stored job.
 - **Corrections.** Adding or correcting a rating reprices just the days that it covers. Removing one
   gives those days the rating before it, and is refused only for a site's first or a missing one. No
   other site's charges change, so a group's total for a day moves only by that site's part, and a
@@ -164,7 +191,8 @@ on billed cores and the two on who may change what are checked too.
 The proofs stop at the routes' own code: reading a request, passing on the right group, date and
 settings, and writing the reply. That is compared with a plain model, on generated histories in
 which the shares, the counts, `CAPACITY` and the fade change too. Finding out who is calling, ending
-a delivery at today and the order of `uncounted` are only tested.
+a delivery at today, the order of `uncounted`, refusing a `~` in an id and listing a receipt's
+`reruns` are only tested.
 
 Tests also cover who may read what, and that no reply tells others what a site's jobs were, or tells
 another group or a scheduler where a group ran. Faded usage is shown to every key, so those tests
@@ -172,14 +200,18 @@ keep it the same, and someone who watches it may still infer something. They cov
 saved whole or not at all, and that reports, withdrawals and counts survive crashes, disk faults and
 races. Others run the server on data that the 2,000 MB release saved, and try a bad name or date in
 every route's path. That a refused request changes nothing is the store's doing, and is only tested.
-A script runs the built server with 1,000 groups, 1,000 sites, the largest report and the largest
-capacity. Another fills its memory, and sees that each read still gives the same answer.
+A script runs the built server with 1,000 groups, 1,000 sites, the largest report, the most reruns
+and the largest capacity. Another fills its memory, and sees that each read still gives the same
+answer.
 
 ## Size
 
 No charge is stored, so a correction is one small write, and a ranking reads all of the history.
 With ten years of 200 sites that each serve ten groups, a ranking took 0.1 s and the server 45 MB.
-Reports of 1,000 jobs were saved at about 70,000 jobs a second. Jobs are kept on disk for good.
+Jobs are kept on disk for good, and each new one is compared with its id's other runs there. With
+four million stored, reports of 1,000 jobs were saved at about 110,000 jobs a second if the ids
+counted up, and 50,000 if they were random. The largest report, with 99 earlier runs of each of its
+1,000 ids, took under 0.2 s.
 
 A ranking also reads every site's ratings once for each group. With 1,000 groups, and 1,000 sites of
 120 ratings each, that took 2 s. It may take up to 30 s. Once three quarters of the memory limit
