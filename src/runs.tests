@@ -222,6 +222,18 @@ test "when runs are sent at once, each is stored once, under a name of its own" 
   })
 }
 
+// This race is short, so more of its orders are tried.
+test "when two reruns that overlap are sent at once, just one is stored" {
+  with_january_grid(() => {
+    _ = send([a])
+    replies =
+      simulate(only: [], () => tasks.map_index(2, i => send([SentJob { ..b, cores: 1 + i }])))
+    expect replies.map(reply => reply.status()).sorted() == [200, 409]
+    expect replies[stored("j1~2").int_at("cores") - 1].status() == 200
+    expect stored("j1~3").status() == 404
+  })
+}
+
 test "whatever fails, a rerun that's retried while the first run is withdrawn is charged once" {
   set_time_limit(5m)
   with_january_grid(() => {
