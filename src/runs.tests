@@ -222,7 +222,6 @@ test "when runs are sent at once, each is stored once, under a name of its own" 
   })
 }
 
-// This race is short, so more of its orders are tried.
 test "when two reruns that overlap are sent at once, just one is stored" {
   with_january_grid(() => {
     _ = send([a])
