@@ -125,59 +125,65 @@ Of every route, including any that's added later:
 
 - The recorded usage of each group, at each site, on each day, is just what the stored jobs ran
   there that day. So a stored job is counted once, and a withdrawn one isn't counted.
-- Every stored job has its group, all usage and all counts are on days that have a rating, and a day
-  that has a rating never loses it.
-- A write that changes ratings changes one site's, and nothing else. The same goes for counts.
+- Every stored job is for a group that exists. All usage and all counts are on days that have a
+  rating, and such a day is never left without one.
+- A write that changes ratings changes just one site's, and no other stored data. The same goes for
+  counts. Either can still move the capacity, and so any group's allowance, rank and throttle.
 - Only an admin changes shares, ratings, counts and keys.
 - Only a site's own key or an admin changes that site's jobs and usage.
 - A job is saved with the billed cores that today's rule gives, so with at most 2,048 MB a core it's
   billed for just its cores. They never change while it's stored.
 
-Of the functions that the routes call:
+The rules below are proved of the functions that the routes call. That a route hands them the right
+jobs, groups, date and settings, and prints their answers rightly, is only tested.
 
 - **Jobs.** A job's piece for each day is just the time that it ran that day. The pieces sum exactly
   to its core-seconds, each is charged at its own day's rating, and those charges sum exactly to its
-  total. An earlier job is read with the billed cores that 2,000 MB a core gives.
+  total.
+- **Earlier jobs.** A job from the 2,000 MB release is billed by that release's rule. That it's read
+  back with the cores, memory, group and times that it was saved with is only tested.
 - **Reports.** A well-formed job is accepted unless one of the reasons in NOTES.md applies, and then
-  it's refused with that reason. Accepting it adds exactly its pieces to its own group and site.
-  Accepting it again changes nothing, and withdrawing it takes exactly those pieces back.
-- **Reruns.** All of that holds whichever name a run gets, so a rerun is charged just what it would
-  be under an id of its own. A job is a repeat just if it's the same as a stored run of its id,
-  whichever others were withdrawn. A new run gets the first free name, and never overlaps a stored
-  run of its id. Accepting or withdrawing one run changes no other stored job.
+  it's refused with that reason. Accepting it adds exactly its pieces to its own group and site, and
+  withdrawing it takes exactly those pieces back. Resending it while it's stored changes nothing.
+- **Reruns.** A rerun is charged just what it would be under an id of its own. A job is a repeat if
+  it's the same as any run of its id that's still stored, and not otherwise. A new run gets the
+  first free name, and never overlaps a stored run of its id. Accepting or withdrawing one run
+  changes no other stored job.
 - **Corrections.** Adding or correcting a rating reprices just the days that it covers. Removing one
   gives those days the rating before it, and is refused only for a site's first or a missing one. No
   other site's charges change, so a group's total for a day moves only by that site's part, and a
   group that never ran there keeps its faded usage.
 - **Counts.** A count is saved unless its site has no rating that day. It changes no charge and no
-  faded usage, and has no bearing on whether a job is refused.
+  faded usage, and has no bearing on whether a job is refused. That saving or removing one keeps the
+  site's other counts is only tested.
 - **Capacity.** Each day's capacity, past or future, is what the formula above gives, and
   `uncounted` has just the sites with a rating but no count yet. With no counts, the allowance is
   the one that `CAPACITY` gives.
 - **Deliveries.** A delivery has just the days on which the site offered or charged anything, in
-  order, and their exact totals. A day's `charged` is the sum over all groups of the very charges
-  that their statements have for that site and day.
-- **What's shown.** A month's statement has each of those charges once, and their exact total. Faded
-  usage is the same charges, added over all sites and faded as above. The allowance, priority, rank
-  and throttle are what the formulas above give.
-- **Ranks.** The ranking lists every group that it's given, best first. Of two with equal shares,
-  the one with less usage ranks higher, and with equal usage too they tie. With no more usage, a
-  larger share never ranks lower, and any share ranks above none. A group that has a share and is
-  within its allowance ranks above every group that's 0.001% or more over its own.
+  order, and their exact totals. A day's `charged` is the sum of what the groups' statements have
+  for that site and day.
+- **Statements and standings.** A month's statement has each of the group's charges in that month
+  once, and their exact total. Faded usage is the group's charges, added over all sites and faded as
+  above. The allowance, priority, rank and throttle are what the formulas above give.
+- **Ranks.** The ranking is in order, best first, and drops no group. Of two groups with equal
+  shares, the one with less faded usage ranks higher, and they tie if that's equal too. A group
+  never ranks below one that has a smaller share and at least as much faded usage. A group that has
+  a share ranks above those with none. If it's within its allowance, it also ranks above every group
+  that's 0.001% or more over its own.
 - **Throttles.** A group whose charges were within its present share of each day's capacity isn't
   throttled, however the grid grew or shrank. A throttle is never above the share, and is never 0
   for a group that has one.
 - **Recovery.** A group that stops is within that day's allowance after `days_to_recover` days, and
   not before, and then stays within it, whatever the others do. That's if its past charges, its
-  share, the settings, the counts and the ratings stay as they are. Any usage fades to nothing in
-  the end.
-- **Two panics can't happen:** withdrawing a job that wasn't booked, and charging or counting
-  cores on a day that has no rating.
+  share, the settings, the counts and the ratings stay as they are, so a job that's reported later
+  can put the day off. Any usage fades to nothing in the end.
+- **Two panics can't happen:** withdrawing a job whose usage was never recorded, and charging or
+  counting cores on a day that has no rating.
 
 The proofs take the store's own code on trust. The first two rules about routes, and the two panics,
-are proved for data that began empty and was written by these routes, and nothing rereads old data
-to check that. Otherwise the proofs cover the calls that return, so they don't rule out an overflow
-or running out of time.
+are proved for data that began empty and was written by this release. Data from an earlier release
+is assumed to meet those two rules, and nothing rereads it to check. Otherwise the proofs cover the
+calls that return, so they don't rule out an overflow, or running out of time or memory.
 
 ## What's checked on every write
 
@@ -188,11 +194,9 @@ on billed cores and the two on who may change what are checked too.
 
 ## What's only tested
 
-The proofs stop at the routes' own code: reading a request, passing on the right group, date and
-settings, and writing the reply. That is compared with a plain model, on generated histories in
-which the shares, the counts, `CAPACITY` and the fade change too. Finding out who is calling, ending
-a delivery at today, the order of `uncounted`, refusing a `~` in an id and listing a receipt's
-`reruns` are only tested.
+The routes' own code is compared with a plain model, on generated histories in which the shares, the
+counts, `CAPACITY` and the fade change too. Finding out who is calling, ending a delivery at today,
+the order of `uncounted`, refusing a `~` in an id and listing a receipt's `reruns` are only tested.
 
 Tests also cover who may read what, and that no reply tells others what a site's jobs were, or tells
 another group or a scheduler where a group ran. Faded usage is shown to every key, so those tests
