@@ -1,5 +1,77 @@
 # Reviews
 
+## 2027-01-07, a second review, of c9e89bf
+
+The code is the same as in the review below, and I looked where that one didn't. One bug, which
+breaks the same promise as that review's, but takes no resending and doesn't clear. I saw no wrong
+charge, no lost job, and no caller who could read or change what isn't theirs.
+
+### Bug: with many counts or ratings, a full memory stops rankings until the limit is raised
+
+**Input.** This has the 1,000 sites of 120 counts each that README.md times under "Size".
+
+1. Start with `STET_MEMORY=128M` and `CAPACITY=1000`. Give atlas and cms a share of 10 each, and the
+   sites s0 to s999 a speed of 1 from 1970-01-01.
+2. Give each site a count of 100 cores on the 1st of each month of 2017 to 2026. Rankings give 200.
+3. Fill the memory as test/full.py does. For atlas and then cms, send each site one report of 50
+   jobs: 1 core and 0 MB for 365 days, from each January 1st of 1970 to 2019. Stop at the first 507,
+   after about 1,385 reports.
+4. `GET /rankings`, `GET /groups/atlas` and `GET /capacity/2027-01-07`.
+
+**Right answer.** 200. README.md says that once three quarters of the limit is in use, "reports and
+long statements may get 507 or 503, but rankings go on".
+
+**What it did.** All three gave 503, "the service is low on memory right now", in three runs of
+three, one of them with 100 groups and other jobs. In the two that I followed, they still did after
+135 s with no other callers, and after a restart. So no scheduler gets a ranking or a throttle,
+while `/healthz` gives 200. A restart with 1G brought them back. The capacity was already refused
+after 1,300 reports, while reports were still being accepted.
+
+| `STET_MEMORY` | Each site has | With the memory full |
+|-|-|-|
+| 128M | 60 counts | 200 |
+| 128M | 120 counts | 503, as above |
+| 128M | 120 monthly ratings, and no count | 503 for rankings, the standing, and even an empty month's statement. A restart ended it, until 128 more reports filled the memory again |
+| 256M | 120 counts | 200 |
+| 256M | 240 counts | 503, as above |
+| 512M | 240 counts | 200 |
+
+### For the owner to decide
+
+These follow README.md and NOTES.md, but could hurt a user. The six in the review below still stand.
+
+1. **A wrong job can't be withdrawn unless someone knows its id.** Cern has a count of 100 cores at
+   speed 10, and atlas a share of 40. With cern's key, report a job of atlas's with 1,000,000 cores
+   for all of 2027-01-05. It's accepted, and atlas is throttled to 0.02%, with 73 days to recover.
+   Revoking the key leaves the charge. The statement and the delivery show the site and the day, but
+   no route lists jobs, and the log has no ids. So after a stolen key, or a reporter that kept no
+   record of its ids, not even an admin can take the job back.
+2. **A restart that leaves out `DAILY_FADE` changes the throttles, without warning.** With a fade
+   of 1 and `CAPACITY=1000`, atlas has a share of 40, and ran 100 cores at speed 10 for the 37 days
+   from 2026-12-01. It isn't throttled. After a restart without the setting, it's held to 18.15%.
+   No reply or log line says which fade is in use.
+
+### What I tried
+
+On the built server:
+
+- Repeated and unknown JSON fields, two bodies in one, gzip, the largest report indented by eight
+  spaces, escaped ids and rerun names, odd months, odd settings, and another site's or a revoked
+  key's use of an `idempotency-key`.
+- Reports of 1,000 jobs of 366 days for 1,000 groups, and statements of 31,000 lines, 40 of each at
+  once. At 256M, nine of those statements got 503, as README.md allows.
+- 100 callers asking for rankings on the grid of item 6 below. Some timed out, as they did there,
+  but reports and other reads were all answered within 0.3 s.
+- Withdrawing 200,000 jobs from 48 callers at once, which left a total of 0, and reusing their ids.
+- With the memory full: ratings, shares, counts, keys, withdrawals, and a ranking of 1,000 groups.
+- The jobs' own files in `DATA/store` cut short, removed, linked, or with a bit flipped. The data
+  removed, replaced or cut short under a running server, and a limit on the size of its files. It
+  refused to start or refused the write, and never charged a job twice. With all of `DATA` gone, a
+  restart began empty.
+
+In a scene that I didn't commit: a full disk and then a power failure, a rerun that ends a second
+after midnight, and resending and withdrawing it with the clock set back. I didn't fill a real disk.
+
 ## 2027-01-07, of fab7859
 
 One small bug. I saw no wrong charge, rank, throttle or recovery date, no lost job, and no caller
