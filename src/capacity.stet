@@ -120,8 +120,8 @@ fn changes_of(state: State) -> Map<Day, Int> {
   claim before charges.day_has_no_rating() { not state.is_valid() }
 
   var changes = Map<Day, Int>()
-  sites = state.counts.all().to_list()
-  for done, (site, counts) in sites {
+  spec sites = state.counts.entries()
+  for done, site in state.counts.all().keys() {
     invariant every day: Day {
       if changes.has(day) { day >= 0 and any_counted(sites[..done], day) }
     }
@@ -136,7 +136,7 @@ fn changes_of(state: State) -> Map<Day, Int> {
     }
 
     ratings = state.sites.get(site) else charges.day_has_no_rating()
-    add_changes(edit changes, ratings, counts)
+    add_changes(edit changes, ratings, state.counts_at(site))
   }
 
   changes

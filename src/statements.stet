@@ -58,8 +58,8 @@ pub fn for_group(state: State, group: Text, first: Day, last: Day) -> Statement 
   claim before charges.day_has_no_rating() { not state.is_valid() }
 
   var lines = List<Line>()
-  sites = state.sites.all().to_list()
-  for done, (site, ratings) in sites {
+  spec sites = state.sites.entries()
+  for done, site in state.sites.all().keys() {
     invariant every i in 0..done {
       every day: Day {
         if first <= day <= last and state.charged(group, sites[i].0, day) > 0 {
@@ -68,6 +68,10 @@ pub fn for_group(state: State, group: Text, first: Day, last: Day) -> Statement 
       }
     }
 
+    invariant lines.sum(line => line.charge.amount)
+      == sites[..done].sum(((name, _)) => site_total(state, group, name, first, last + 1))
+
+    ratings = state.sites.get(site) else charges.day_has_no_rating()
     lines.append(lines_at(state, group, site, ratings, first, last))
   }
 

@@ -47,13 +47,14 @@ fn daily_charges(state: State, group: Text, today: Day) -> List<Amount> {
   claim before charges.day_has_no_rating() { not state.is_valid() }
 
   var tally = Tally { today }
-  sites = state.sites.all().to_list()
-  for done, (site, ratings) in sites {
+  spec sites = state.sites.entries()
+  for done, site in state.sites.all().keys() {
     invariant every day: Day {
       day > today
         or tally.on(day) == sites[..done].sum(((name, _)) => state.charged(group, name, day))
     }
 
+    ratings = state.sites.get(site) else charges.day_has_no_rating()
     tally.add_site(state.ledger, group, site, ratings)
   }
 
