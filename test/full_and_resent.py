@@ -1,0 +1,15 @@
+#!/usr/bin/env python3
+"""Reads go on when the reports that filled the memory are sent again after a restart."""
+from full_server import *
+
+with running("128M"):
+    set_up_grid(share=20)
+    stored = len(fill())
+
+with running("128M"):
+    receipts = fill()
+    when_full = read_all()
+    assert receipts[:stored] == [{"recorded": 0, "repeated": 50, "reruns": []}] * stored
+
+with running("1G"):
+    expect_replies(when_full)
