@@ -33,6 +33,8 @@ The owner's earlier answers are under "Decided", below.
 13. A count of cores changes no charge and no faded usage, and never causes a job to be refused.
 14. A rerun is charged just what it would be under an id of its own, to the group that it names.
 15. Accepting or withdrawing one run changes no other run.
+16. A full memory doesn't stop rankings, standings or capacities, within the limit that README.md
+    gives.
 
 ## Other rules
 
@@ -74,6 +76,8 @@ SPEC.md is a brief, so the owner settled these. README.md has the formulas.
   server's clock (`not_finished`), for one that starts before the site's first rating (`no_rating`),
   and if one group's day at the site would pass 2^56 core-seconds (`too_much_usage`). The first of
   these that applies is the one given, and none applies to an exact repeat of a stored run.
+- With the memory full, a report that has a new job gets 507 only if none of those applies. Past 80%
+  of the limit, any report gets 507, once its caller and its site have been checked.
 - A withdrawn run's name is free again, so a report that's resent afterward is charged again, under
   the first name that's free then. A name has one spelling, so j1~1 and j1~02 get 404.
 - A job that's reported late has already faded from the days that it ran. One that's still running

@@ -5,6 +5,7 @@ import server/http { Request, Response, SignedIn }
 import server/verbs { Verbs }
 import ./access
 import ./jobs { Cores, Job, Megabytes, Seconds, Timestamp }
+import ./memory
 import ./reporting { Refusal }
 import ./state { database }
 import ./units { Name }
@@ -42,9 +43,11 @@ data Receipt is Json { recorded: Int = 0, repeated: Int = 0, reruns: List<Text> 
 
 // The whole report is saved or none of it is, so a site can always just send it again.
 fn report_jobs(caller: SignedIn<Text>, request: Request, site: Name, report: Report) -> Response {
+  room = memory.room()
   database.write(request, caller, (state, tx) => {
     access.check_reporter(state, tx, site)
     if not state.sites.has(site) { fail error.not_found() }
+    if room is :for_no_report { fail memory.full() }
 
     var receipt = Receipt {}
     spec before = state
@@ -80,6 +83,7 @@ fn report_jobs(caller: SignedIn<Text>, request: Request, site: Name, report: Rep
       }
     }
 
+    if receipt.recorded > 0 and room is not :for_new_jobs { fail memory.full() }
     http.json_of(200, receipt)
   })
 }

@@ -1,3 +1,4 @@
+import runtime
 import tasks
 import server/scenarios { Reply, kill, start }
 import ./scenes { admin, new_key, report, SentJob, set_rating, set_up_grid, with_server }
@@ -175,5 +176,25 @@ test "whatever fails, a withdrawal takes back both the job and its charge, or ne
     expect status == 404 or (status == 200 and reply.end is not :status(204))
     expect admin().get("/groups/atlas").text_at("faded_usage")
       == if status == 404 { "36000.00" } else { "72000.00" }
+  })
+}
+
+test "with the memory full, a report is refused only if it has a new job" {
+  with_server(() => {
+    set_up_grid()
+    cern = new_key("sites/cern")
+    _ = report(cern, "cern", [SentJob {}])
+
+    runtime.simulate_memory_shortage(true)
+    refused = report(cern, "cern", [SentJob {}, SentJob { id: "j2" }])
+    expect refused.status() == 507
+    expect refused.body == `{"error":"memory","message":"there's no room to save it"}`
+    expect report(cern, "cern", [SentJob {}]).int_at("repeated") == 1
+    expect report(cern, "cern", [SentJob { cores: 2 }]).status() == 409
+    expect report(cern, "ral", [SentJob {}]).status() == 403
+    expect cern.delete("/sites/cern/jobs/j1").status() == 204
+
+    runtime.simulate_memory_shortage(false)
+    expect report(cern, "cern", [SentJob { id: "j2" }]).int_at("recorded") == 1
   })
 }

@@ -13,3 +13,11 @@ with running("128M"):
 
 with running("1G"):
     expect_replies(when_full)
+
+# An earlier release let the history take three quarters of the limit, as this then does.
+with running("154M"):
+    fill()
+
+with running("128M"):
+    fill()
+    expect_replies(when_full)

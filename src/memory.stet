@@ -1,0 +1,24 @@
+// Keeping enough memory free for the reads.
+//
+// The store refuses writes once 75% of the limit is in use, and from there on a request is allowed
+// less and less, until at 84% a ranking no longer fits. That counts the cache of the jobs on disk,
+// which is empty after a restart, and grows to an eighth of the limit as they're read or compared.
+// So history has to stop an eighth sooner than the store would stop it.
+import error
+import serving
+
+pub type Room = for_new_jobs | for_repeats | for_no_report
+
+pub fn room() -> Room {
+  // Data that an earlier release saved may have left no room for the cache.
+  if serving.lasts_past(80, 0) { return :for_no_report }
+  if serving.lasts_past(62, 0) { :for_repeats } else { :for_new_jobs }
+}
+
+// This is what the store itself answers when it's full.
+pub fn full() -> error.Error {
+  error.with_client_message(
+    error.new(507, "the rest of the memory is kept for reads", code: "memory"),
+    "there's no room to save it",
+  )
+}
