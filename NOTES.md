@@ -35,6 +35,8 @@ The owner's earlier answers are under "Decided", below.
 15. Accepting or withdrawing one run changes no other run.
 16. A full memory doesn't stop rankings, standings or capacities, within the limit that README.md
     gives.
+17. Following `next` shows each of a site's stored runs exactly once, and none of another site's,
+    and only to that site or an admin.
 
 ## Other rules
 
@@ -80,6 +82,8 @@ SPEC.md is a brief, so the owner settled these. README.md has the formulas.
   of the limit, any report gets 507, once its caller and its site have been checked.
 - A withdrawn run's name is free again, so a report that's resent afterward is charged again, under
   the first name that's free then. A name has one spelling, so j1~1 and j1~02 get 404.
+- A list's `after` may be any text, and an empty one asks for the first page. Each page shows the
+  runs that are stored when it's read, so one that's added behind `after` isn't seen.
 - A job that's reported late has already faded from the days that it ran. One that's still running
   isn't known yet, so a recovery date leaves it out.
 - A rating may be dated in the future.

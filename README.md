@@ -53,6 +53,7 @@ Every caller sends a bearer token. An admin may use any route, and issues the ot
 | `POST /sites/:site/keys`, `/groups/:group/keys`, `/schedulers/:name/keys` | admin | Issues a key to a site, a group's leader or a scheduler. Its `token` is shown once |
 | `GET /keys`, `DELETE /keys/:id` | admin | Lists or revokes keys |
 | `POST /sites/:site/jobs` | that site | Reports up to 1,000 finished jobs, all or none. It's safe to send again |
+| `GET /sites/:site/jobs` | that site | Lists its stored runs as `jobs`, 100 at a time, in the byte order of their names. Unless `next` is null, ask again with `?after=` and that name, percent-encoded |
 | `GET /sites/:site/jobs/:id` | that site | A job, or a rerun such as `j1~2`, with its charge for each day |
 | `DELETE /sites/:site/jobs/:id` | that site | Withdraws a wrong report of one run |
 | `GET /sites/:site/delivery/:month` | that site | What it `offered` (cores × speed × 86,400) and `charged` to all groups together, in total and for each of the month's `days`, up to today, on which either is above 0 |
@@ -85,7 +86,7 @@ counts it in `recorded`, and `reruns` names the report's new reruns, in the repo
 - Use that name to `GET` or `DELETE` the run. An id in a report has at most 200 characters, and
   never a `~`.
 - A run that's sent again counts in `repeated`, and isn't charged or listed again. So if you lost
-  the receipt, find its name by reading `j1~2`, `j1~3` and so on.
+  the receipt, find its name in the site's list, with `?after=j1~`.
 - A different job that overlaps a run of its id, or starts when one does, gets 409 `id_reused`. So
   does one whose id already has 100 runs. To correct a run, withdraw it first.
 - Withdrawing a run leaves the others under their names. The next new run may get the name that it
@@ -149,6 +150,8 @@ jobs, groups, date and settings, and prints their answers rightly, is only teste
   it's the same as any run of its id that's still stored, and not otherwise. A new run gets the
   first free name, and never overlaps a stored run of its id. Accepting or withdrawing one run
   changes no other stored job.
+- **Lists.** A page has at most 100 of the site's own stored runs, in order, and all come after
+  `after`. It skips none, and has a `next` just if it's full and more follow.
 - **Corrections.** Adding or correcting a rating reprices just the days that it covers. Removing one
   gives those days the rating before it, and is refused only for a site's first or a missing one. No
   other site's charges change, so a group's total for a day moves only by that site's part, and a

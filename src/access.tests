@@ -21,6 +21,7 @@ fn set_up_customer(name: Str) -> Customer {
 
   (site, leader) = (new_key("sites/{name}"), new_key("groups/{name}"))
   expect report(site, name, [SentJob { id: "{name}-job", group: name }]).status() == 200
+  expect site.get("/sites/{name}/jobs?after=a").status() == 200
   expect site.get("/sites/{name}/delivery/2027-03").status() == 200
   expect leader.get("/capacity/2027-03-01").status() == 200
   expect leader.get("/groups/{name}/charges/2027-03").status() == 200
@@ -43,6 +44,7 @@ fn set_up_customer(name: Str) -> Customer {
       "/schedulers/*",
     ],
     refused: [
+      (leader, "GET /sites/:site/jobs"),
       (leader, "/sites/:site/jobs/*"),
       (leader, "/sites/:site/delivery/*"),
       (site, "/groups/*"),
@@ -84,7 +86,8 @@ test "only its own site can tell what a job was, or which ids are taken" with sc
     )
 
     worlds.also_get([
-      "/sites/cern/jobs/wide", "/sites/ral/jobs/wide", "/groups/atlas/charges/2027-03",
+      "/sites/cern/jobs/wide", "/sites/ral/jobs/wide", "/sites/cern/jobs", "/sites/ral/jobs",
+      "/groups/atlas/charges/2027-03",
     ])
     for other in others { _ = other.delete("/sites/cern/jobs/wide") }
     for other in others { _ = report(other, "cern", [SentJob { id: "wide" }]) }
@@ -105,7 +108,7 @@ test "another group can't tell where a group's work ran" with scenarios {
 
     worlds.also_get([
       "/groups/atlas/charges/2027-03", "/groups/cms/charges/2027-03",
-      "/sites/cern/delivery/2027-03",
+      "/sites/cern/delivery/2027-03", "/sites/cern/jobs",
     ])
   })
 }

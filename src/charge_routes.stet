@@ -1,16 +1,20 @@
-// The routes that show what was charged, for one job or for a group's month.
+// The routes that show a site's jobs, and what was charged for one job or for a group's month.
 import error
+import format { Flat }
 import json { Json }
 import time { Date, YearMonth }
-import server/http { Request, SignedIn }
+import server/http { Later, Request, SignedIn }
 import server/verbs { Verbs }
 import ./access
 import ./charges { Charge }
+import ./jobs { Job }
+import ./listing
 import ./state { database }
 import ./statements
 import ./units { amount_text, Name, Speed }
 
 pub fn add_routes(edit router: http.Router<Text>) {
+  router.read("GET /sites/:site/jobs", list_jobs)
   router.read("GET /sites/:site/jobs/:id", show_job)
   router.read("GET /groups/:group/charges/:month", show_month)
 }
@@ -27,7 +31,7 @@ fn charge_view(site: Str, charge: Charge) -> ChargeView {
   }
 }
 
-data JobView is Json {
+data RunView {
   id: Text,
   group: Text,
   cores: Int,
@@ -35,22 +39,47 @@ data JobView is Json {
   started_at: Moment,
   seconds: Int,
   billed_cores: Int,
-  charges: List<ChargeView>,
-  total: Text,
 }
+
+fn run_view(id: Str, job: Job) -> RunView {
+  RunView {
+    id,
+    group: job.group,
+    cores: job.cores,
+    memory_mb: job.memory_mb,
+    started_at: Moment.from_seconds(job.start),
+    seconds: job.seconds,
+    billed_cores: job.billed_cores,
+  }
+}
+
+data Cursor is http.Query { after: Text = "" }
+data JobList { jobs: List<RunView>, next: Text? }
+JobList is Json { writes_null = true }
+
+fn list_jobs(
+  caller: SignedIn<Text>,
+  request: Request,
+  site: Name,
+  cursor: Later<Cursor>,
+) -> JobList {
+  database.read(request, state => {
+    access.check_site(state, caller, site)
+    if not state.sites.has(site) { fail error.not_found() }
+
+    page = listing.runs_after(state, site, cursor.read().after)
+    JobList { jobs: page.runs.map(run => run_view(run.name, run.job)), next: page.next }
+  })
+}
+
+data JobView is Json { run: Flat<RunView>, charges: List<ChargeView>, total: Text }
 
 fn show_job(caller: SignedIn<Text>, request: Request, site: Name, id: Str) -> JobView {
   database.read(request, state => {
     access.check_site(state, caller, site)
     (job, bill) = error.found(statements.for_job(state, site, id))
     JobView {
-      id,
-      group: job.group,
-      cores: job.cores,
-      memory_mb: job.memory_mb,
-      started_at: Moment.from_seconds(job.start),
-      seconds: job.seconds,
-      billed_cores: job.billed_cores,
+      run: Flat(run_view(id, job)),
       charges: bill.days.map(charge => charge_view(site, charge)),
       total: amount_text(bill.total),
     }

@@ -297,6 +297,15 @@ fn check_standing(reply: Reply, path: Str, standing: Standing) {
   expect reply.json_at("{path}throttle") == throttle
 }
 
+data ShownRun is Json { id: Text }
+
+// No history here has more than a page of runs.
+fn Model.check_list(self, lab: Lab) {
+  names = @jobs.keys().filter(key => key.0 == lab).map(key => run_name(key.1, key.2))
+  shown = json.decode<List<ShownRun>>(admin().get("/sites/{lab}/jobs").json_at("jobs"))
+  expect shown.map(run => run.id) == names.sorted()
+}
+
 fn Model.check_charges(self) {
   for (lab, number, run), job in @jobs {
     var total = 0
@@ -392,6 +401,7 @@ fn compare_with_model(grid: Grid, steps: [Step]) {
     }
 
     model.check_charges()
+    for lab in Lab.all { model.check_list(lab) }
     for (_, from) in model.counts.keys() + model.speeds.keys() {
       for day in max(from - 1, first_day)..=from { model.check_capacity(day) }
     }

@@ -5,6 +5,7 @@ import ./capacity
 import ./counts { Count, Counts }
 import ./delivery
 import ./jobs { Job }
+import ./listing
 import ./policy { Policy }
 import ./ratings { Rating, Ratings }
 import ./reporting
@@ -59,6 +60,7 @@ fn read_within_a_megabyte(extent: Extent) {
     _ = capacity.uncounted(state, today)
     _ = statements.for_group(state, "g0", 0, 30)
     _ = statements.for_job(state, "s0", "j0")
+    _ = listing.runs_after(state, "s0", "")
     _ = delivery.for_site(state, "s0", today - 30, today)
   })
 }

@@ -16,7 +16,7 @@ def draw_job(seconds):
 
 
 def draw_report(size, seconds):
-    return f"/sites/{rng.choice(SITES)}/jobs", {"jobs": [draw_job(seconds) for _ in range(size)]}
+    return f"/sites/{rng.choice(SITES[1:])}/jobs", {"jobs": [draw_job(seconds) for _ in range(size)]}
 
 
 def at_once(method, requests):
@@ -50,6 +50,13 @@ def read_jobs():
     assert set(at_once("GET", [[path] for path in rng.sample(paths, 5000)])) == {200}
 
 
+def list_jobs():
+    for site in SITES:
+        page = succeed("GET", f"/sites/{site}/jobs")
+        while page["next"]:
+            page = succeed("GET", f"/sites/{site}/jobs?after={page['next']}")
+
+
 def withdraw():
     path, report = reports.pop(rng.randrange(len(reports)))
     assert set(at_once("DELETE", [[f"{path}/{job['id']}"] for job in report["jobs"]])) == {204}
@@ -76,7 +83,9 @@ with running("128M"):
 
 # A restart empties the cache, and so makes room for more history.
 with running("128M"):
-    for step in [fill_up, *rng.sample([fill_up, resend, read_jobs, withdraw, rate_again], 5)]:
+    steps = [fill_up, resend, read_jobs, list_jobs, withdraw, rate_again]
+    rng.shuffle(steps)
+    for step in [fill_up, *steps]:
         print(step.__name__, flush=True)
         step()
         expect_replies(with_room)

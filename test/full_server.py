@@ -22,6 +22,7 @@ READS = [
     "/groups/cms/charges/2025-01",
     "/sites",
     "/sites/s0",
+    "/sites/s0/jobs",
     "/sites/s0/jobs/atlas-1970",
     "/sites/s0/delivery/2025-01",
     "/capacity/2025-01-01",

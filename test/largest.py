@@ -107,6 +107,14 @@ try:
     assert call("POST", "/sites/s1/jobs", report) == receipt(repeated=GROUPS)
     assert Decimal(call("GET", f"/sites/s1/jobs/{names[-1]}")["total"]) == CORES * SECONDS * SPEED
 
+    listed, after = [], ""
+    while after is not None:
+        page = call("GET", f"/sites/s1/jobs?after={after}")
+        listed += [run["id"] for run in page["jobs"]]
+        after = page["next"]
+    suffixes = [""] + [f"~{run}" for run in range(2, RUNS + 1)]
+    assert listed == sorted(job["id"] + suffix for job in report["jobs"] for suffix in suffixes)
+
     server.terminate()
     assert server.wait(30) == 0, "the server didn't stop cleanly"
 finally:
