@@ -2,10 +2,9 @@
 
 ## Open questions
 
-- **Is an id still taken once its plain name is withdrawn, while a rerun of it is stored?** Say that
-  j1 is withdrawn and j1~2 is left. Sending j1~2's job again has to be a repeat, by rule 4. A
-  different job that overlaps j1~2 gets 409 too, since it's most likely that same run with other
-  figures. One that overlaps no run is stored as j1, and isn't listed in `reruns`.
+- **Should a refusal be remembered under its `idempotency-key`?** It isn't: by rule 11 it changes
+  nothing, so it doesn't use up the key either. A retry of a refused report or withdrawal is judged
+  afresh, as a request that was held up on its way would be, and may then succeed.
 
 The owner's earlier answers are under "Decided", below.
 
@@ -37,6 +36,8 @@ The owner's earlier answers are under "Decided", below.
     gives.
 17. Following `next` shows each of a site's stored runs exactly once, and none of another site's,
     and only to that site or an admin.
+18. A report or withdrawal that was accepted, and is sent again within a day with its caller's
+    `idempotency-key`, gets its first reply and changes nothing.
 
 ## Other rules
 
@@ -57,6 +58,9 @@ SPEC.md is a brief, so the owner settled these. README.md has the formulas.
 - Sites are trusted, and have no quota.
 - A new share applies at once, against past work too.
 - A site's first rating can't be removed until there's an earlier one.
+- An id is still taken while any run of it is stored. Say that j1 is withdrawn and j1~2 is left.
+  Sending j1~2's job again is a repeat, and a different job that overlaps it gets 409. One that
+  overlaps no run is stored as j1, and isn't listed in `reruns`.
 
 ### Details
 
@@ -81,7 +85,8 @@ SPEC.md is a brief, so the owner settled these. README.md has the formulas.
 - With the memory full, a report that has a new job gets 507 only if none of those applies. Past 80%
   of the limit, any report gets 507, once its caller and its site have been checked.
 - A withdrawn run's name is free again, so a report that's resent afterward is charged again, under
-  the first name that's free then. A name has one spelling, so j1~1 and j1~02 get 404.
+  the first name that's free then, unless rule 18 applies. A name has one spelling, so j1~1 and
+  j1~02 get 404.
 - A list's `after` may be any text, and an empty one asks for the first page. Each page shows the
   runs that are stored when it's read, so one that's added behind `after` isn't seen.
 - A job that's reported late has already faded from the days that it ran. One that's still running

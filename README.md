@@ -52,7 +52,7 @@ Every caller sends a bearer token. An admin may use any route, and issues the ot
 | `DELETE /sites/:site/cores/:date` | admin | Removes a count, even the first |
 | `POST /sites/:site/keys`, `/groups/:group/keys`, `/schedulers/:name/keys` | admin | Issues a key to a site, a group's leader or a scheduler. Its `token` is shown once |
 | `GET /keys`, `DELETE /keys/:id` | admin | Lists or revokes keys |
-| `POST /sites/:site/jobs` | that site | Reports up to 1,000 finished jobs, all or none. It's safe to send again |
+| `POST /sites/:site/jobs` | that site | Reports up to 1,000 finished jobs, all or none. It's safe to send again under the same key (see Retries) |
 | `GET /sites/:site/jobs` | that site | Lists its stored runs as `jobs`, 100 at a time, in the byte order of their names. Unless `next` is null, ask again with `?after=` and that name, percent-encoded |
 | `GET /sites/:site/jobs/:id` | that site | A job, or a rerun such as `j1~2`, with its charge for each day |
 | `DELETE /sites/:site/jobs/:id` | that site | Withdraws a wrong report of one run |
@@ -90,9 +90,26 @@ counts it in `recorded`, and `reruns` names the report's new reruns, in the repo
 - A different job that overlaps a run of its id, or starts when one does, gets 409 `id_reused`. So
   does one whose id already has 100 runs. To correct a run, withdraw it first.
 - Withdrawing a run leaves the others under their names. The next new run may get the name that it
-  freed, even the plain id, so read a run again before you retry its `DELETE`.
+  freed, even the plain id, so retry a `DELETE` only under its key, as below.
 - If you've already reported a rerun under an id that you made up, withdraw that before you send it
   under its real one. Otherwise both are charged.
+
+## Retries
+
+**Send an `idempotency-key` header with every report and withdrawal.** Make up a new one for each
+request, such as a UUID, and send the same one with each retry of it. A request that repeats its
+caller's key within a day gets its first reply and changes nothing, even after a restart.
+
+    api /sites/cern/jobs/j1 -X DELETE -H "idempotency-key: $(uuidgen)"
+
+- Without the header, or after a day, a late retry can still undo a correction. A report of a job
+  that you've since withdrawn is stored and charged again, and a withdrawal removes whichever run
+  has the name by then.
+- To report a withdrawn job again, use a new key. With the old one you get the old receipt, and
+  nothing is stored.
+- A different request under a used key gets 409 `key_reused`.
+- Keys belong to the token that sent them, so retry with the same token.
+- A request that was refused doesn't use up its key, and its retry is judged afresh.
 
 ## The arithmetic
 
