@@ -51,9 +51,11 @@ def running(memory, capacity=1000):
             server.wait()
 
 
-def call(method, path, body=None):
+def call(method, path, body=None, key=None):
     connection = http.client.HTTPConnection("127.0.0.1", PORT, timeout=60)
     headers = {"authorization": f"Bearer {TOKEN}", "content-type": "application/json"}
+    if key:
+        headers["idempotency-key"] = key
     connection.request(method, path, body and json.dumps(body), headers)
     response = connection.getresponse()
     text = response.read()
@@ -61,8 +63,8 @@ def call(method, path, body=None):
     return response.status, text
 
 
-def succeed(method, path, body=None):
-    status, text = call(method, path, body)
+def succeed(method, path, body=None, key=None):
+    status, text = call(method, path, body, key)
     assert status == 200, (method, path, status, text)
     return json.loads(text)
 
