@@ -6,6 +6,7 @@ import server/verbs { Verbs }
 import ./access
 import ./jobs { Cores, Job, Megabytes, Seconds, Timestamp }
 import ./memory
+import ./receipts { Outcomes }
 import ./reporting { Refusal }
 import ./state { database }
 import ./units { Name }
@@ -39,17 +40,16 @@ data ReportedJob {
 
 type ReportedJobs = List<ReportedJob> where it.size <= 1000
 data Report is Json { jobs: ReportedJobs }
-data Receipt is Json { recorded: Int = 0, repeated: Int = 0, reruns: List<Text> = [] }
 
 // The whole report is saved or none of it is, so a site can always just send it again.
 fn report_jobs(caller: SignedIn<Text>, request: Request, site: Name, report: Report) -> Response {
   room = memory.room()
-  database.write(request, caller, (state, tx) => {
+  kept = database.write(request, caller, (state, tx) => {
     access.check_reporter(state, tx, site)
     if not state.sites.has(site) { fail error.not_found() }
     if room is :for_no_report { fail memory.full() }
 
-    var receipt = Receipt {}
+    var outcomes = Outcomes { numbers: [] }
     spec before = state
     for index, reported in report.jobs {
       // A report only adds jobs, each with the billed cores that are due today.
@@ -74,18 +74,18 @@ fn report_jobs(caller: SignedIn<Text>, request: Request, site: Name, report: Rep
         fail error.with_field(error_for(refusal), "jobs[{index}]")
       }
 
-      match outcome {
-        :recorded(name) => {
-          receipt.recorded += 1
-          if name != reported.id { receipt.reruns.push(name) }
-        }
-        :repeated => receipt.repeated += 1
-      }
+      outcomes.add(outcome)
     }
 
-    if receipt.recorded > 0 and room is not :for_new_jobs { fail memory.full() }
-    http.json_of(200, receipt)
+    if outcomes.recorded() > 0 and room is not :for_new_jobs { fail memory.full() }
+    http.json_of(200, outcomes)
   })
+
+  // For a key from before the upgrade, what was kept is the receipt itself.
+  body = kept.bytes()?.utf8() else panic("a report's reply is plain JSON")
+  outcomes = json.try_decode<Outcomes>(body) else return kept
+  reply = http.json_of(200, outcomes.receipt(report.jobs.map(job => job.id)))
+  if kept.is_repeat { reply.as_repeat() } else { reply }
 }
 
 fn job_from(reported: ReportedJob, index: Int) -> Job {

@@ -46,7 +46,9 @@ test "a late retry gets its first reply, and doesn't undo a correction" {
     move_clock(24h - 1m)
     runtime.simulate_memory_shortage(is_memory_full)
 
-    expect send(client, "r1", [a]).body == `{"recorded":1,"repeated":0,"reruns":[]}`
+    again = send(client, "r1", [a])
+    expect again.body == `{"recorded":1,"repeated":0,"reruns":[]}`
+      and again.contains("x-already-done")
     expect withdraw(client, "d1", "j1").status() == 204
     reused = send(client, "r1", [b])
     expect reused.status() == 409 and reused.text_at("error") == "key_reused"

@@ -95,10 +95,16 @@ pub fn place_for(state: State, site: Text, id: Text, job: Job) -> Place {
   :no_place
 }
 
-fn name_of(id: Text, number: Int) -> Text {
+pub fn name_of(id: Text, number: Int) -> Text {
   claim result == if number == 1 { id } else { id + "~" + "{number}" }
 
   if number == 1 { id } else { "{id}~{number}" }
+}
+
+// The number that `name_of` made this name from.
+pub fn number_of(name: Text) -> Int {
+  digits = name.cut('~').1 else return 1
+  digits.to_int() else panic("only a rerun's name has a ~, and its number follows")
 }
 
 proof fn reruns_sort_together(id: Text, name: Text) {
