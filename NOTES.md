@@ -87,6 +87,7 @@ SPEC.md is a brief, so the owner settled these. README.md has the formulas.
 - A withdrawn run's name is free again, so a report that's resent afterward is charged again, under
   the first name that's free then, unless rule 18 applies. A name has one spelling, so j1~1 and
   j1~02 get 404.
+- A caller may use any number of `idempotency-key`s in a day.
 - A list's `after` may be any text, and an empty one asks for the first page. Each page shows the
   runs that are stored when it's read, so one that's added behind `after` isn't seen.
 - A job that's reported late has already faded from the days that it ran. One that's still running

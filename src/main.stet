@@ -38,9 +38,12 @@ pub fn main() {
   grid_policy = policy.from_settings()
   http_config = http.Config { max_body: 65_536, staff_role: admin_role }
 
+  // A site sends an idempotency key with each write, and has no quota. The keys are kept on disk.
+  store_options = saved_state.Options { max_idempotency_keys_per_caller: system.no_limit }
+
   // Check the settings first, since opening the data may upgrade it, and that can't be undone.
   http_config.validate(host)
-  with saved_state.Store = saved_state_disk.open(database),
+  with saved_state.Store = saved_state_disk.open(database, store_options),
       settings.Given = settings.give(grid_policy) {
     cores.each(config.core_count(port), _ => {
       http.serve(

@@ -6,6 +6,7 @@ import os
 import re
 import socket
 import subprocess
+import uuid
 from concurrent.futures import ThreadPoolExecutor
 
 TOKEN = "a-long-token-for-the-admin"
@@ -69,7 +70,7 @@ def succeed(method, path, body=None, key=None):
     return json.loads(text)
 
 
-def put_all(paths, body):
+def put_all(paths, body, keyed=False):
     """Sends the requests without waiting for each reply, which is many times quicker."""
     text = json.dumps(body)
     headers = (
@@ -77,8 +78,12 @@ def put_all(paths, body):
         f"content-type: application/json\r\ncontent-length: {len(text)}\r\n"
     )
 
+    def request(path):
+        key = f"idempotency-key: {uuid.uuid4()}\r\n" if keyed else ""
+        return f"PUT {path} HTTP/1.1\r\n{headers}{key}\r\n{text}"
+
     def put(some):
-        requests = "".join(f"PUT {path} HTTP/1.1\r\n{headers}\r\n{text}" for path in some)
+        requests = "".join(map(request, some))
         last = "GET /healthz HTTP/1.1\r\nhost: 127.0.0.1\r\nconnection: close\r\n\r\n"
         with socket.create_connection(("127.0.0.1", PORT), timeout=60) as connection:
             connection.sendall((requests + last).encode())
