@@ -13,7 +13,7 @@ turns the result into priorities and throttles.
 |-|-|
 | `ADMIN_TOKENS` | The admins, as `name:token` pairs with commas between. Required |
 | `CAPACITY` | The whole grid's speed, as cores × rating, on the days before the earliest count of cores. Required |
-| `DAILY_FADE` | The percentage of usage that's forgotten at each midnight. 10 by default |
+| `DAILY_FADE` | The percentage of usage that's forgotten at each midnight. 10 by default. It isn't stored, so set it at every start |
 | `HOST`, `PORT`, `DATA` | Where it listens and keeps its data: 127.0.0.1, 8080 and `data` by default |
 
 Promise a share, rate a site, report a job, and see where the group stands:
@@ -57,9 +57,9 @@ Every caller sends a bearer token. An admin may use any route, and issues the ot
 | `GET /sites/:site/jobs/:id` | that site | A job, or a rerun such as `j1~2`, with its charge for each day |
 | `DELETE /sites/:site/jobs/:id` | that site | Withdraws a wrong report of one run |
 | `GET /sites/:site/delivery/:month` | that site | What it `offered` (cores × speed × 86,400) and `charged` to all groups together, in total and for each of the month's `days`, up to today, on which either is above 0 |
-| `GET /rankings` | any key | Each group's `rank`, `priority` and `throttle`, best first, and today's `capacity` |
+| `GET /rankings` | any key | Each group's `rank`, `priority` and `throttle`, best first, with today's `capacity` and the `daily_fade` in use |
 | `GET /capacity/:date` | any key | That day's `capacity`, and the sites that are `uncounted`: they have a rating, but no count yet |
-| `GET /groups/:group` | its leader | Its standing, with `days_to_recover` and `recovers_on` if it stopped now |
+| `GET /groups/:group` | its leader | Its standing, with `days_to_recover` and `recovers_on` if it stopped now, and the `daily_fade` in use |
 | `GET /groups/:group/charges/:month` | its leader | Its charges in a month such as 2027-01, by site and day |
 | `GET /sites`, `GET /sites/:site` | any key | The sites, and one's `ratings` and counts of `cores` |
 | `GET /healthz` | anyone | Whether the server is up |

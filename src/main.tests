@@ -260,6 +260,7 @@ fn Model.check_standings(self) {
   rankings = admin().get("/rankings")
   expect rankings.int_at("groups.size") == 3 and rankings.text_at("date") == "{date(@today)}"
   expect rankings.text_at("capacity") == decimal(@capacity(@today))
+  expect rankings.json_at("daily_fade") == decimal(@grid.fade)
   for at, standing in standings {
     first_of_tie =
       standings.find_where(it => (it.priority, it.usage) == (standing.priority, standing.usage))
@@ -275,6 +276,7 @@ fn Model.check_standings(self) {
 
     own = admin().get("/groups/{standing.team}")
     check_standing(own, "", standing)
+    expect own.json_at("daily_fade") == decimal(@grid.fade)
     expect own.int_at("days_to_recover") == days
     expect own.json_at("recovers_on")
       == if days == 0 { "null" } else { "\"{date(@today + days)}\"" }

@@ -8,6 +8,7 @@ import server/http { Request, SignedIn }
 import server/verbs { Verbs }
 import ./access
 import ./capacity
+import ./fading { Fade }
 import ./grid { a_larger_share_has_no_less, Grid }
 import ./policy { Policy }
 import ./ranking { Account }
@@ -79,7 +80,7 @@ fn all_accounts(state: State, today: Date, grid: Grid) -> List<Account> {
 }
 
 data RankView { rank: Int, standing: Flat<Standing> }
-data RankingsView is Json { date: Date, capacity: Text, groups: List<RankView> }
+data RankingsView is Json { date: Date, capacity: Text, daily_fade: Fade, groups: List<RankView> }
 
 fn show_rankings(_: SignedIn<Text>, request: Request) -> RankingsView {
   (policy, today) = (settings.Given<Policy>.get(), time.date(Clock.now()))
@@ -90,11 +91,18 @@ fn show_rankings(_: SignedIn<Text>, request: Request) -> RankingsView {
     })
 
     offered = grid.capacity(today.day_number())
-    RankingsView { date: today, capacity: amount_text(offered), groups }
+    RankingsView { date: today, capacity: amount_text(offered), daily_fade: policy.fade, groups }
   })
 }
 
-data GroupView { date: Date, standing: Flat<Standing>, days_to_recover: Int, recovers_on: Date? }
+data GroupView {
+  date: Date,
+  daily_fade: Fade,
+  standing: Flat<Standing>,
+  days_to_recover: Int,
+  recovers_on: Date?,
+}
+
 GroupView is Json { writes_null = true }
 
 fn show_group(caller: SignedIn<Text>, request: Request, group: Name) -> GroupView {
@@ -107,6 +115,7 @@ fn show_group(caller: SignedIn<Text>, request: Request, group: Name) -> GroupVie
     recovery = today.plus_days(days) else panic("any usage fades within 2,000 years")
     GroupView {
       date: today,
+      daily_fade: policy.fade,
       standing: Flat(standing(account)),
       days_to_recover: days,
       recovers_on: if days == 0 { none } else { recovery },

@@ -234,3 +234,18 @@ test "a site that's counted as down still has its jobs accepted and charged" {
     expect usage_of("atlas") == "388800000.00"
   })
 }
+
+test "rankings and a standing show the fade in use, so a restart that leaves it out is seen" {
+  with_january_grid(() => {
+    job = SentJob { cores: 100, started_at: "2026-12-01T00:00:00Z", seconds: 37 * 86_400 }
+    _ = report(admin(), "cern", [job])
+
+    // A scene keeps its settings from one start to the next, so an empty one stands for none.
+    for (setting, fade, throttle) in [("1", "1.00", "null"), ("", "10.00", "18.15")] {
+      start(["DAILY_FADE={setting}"])
+      atlas = admin().get("/groups/atlas")
+      expect admin().get("/rankings").json_at("daily_fade") == fade
+      expect atlas.json_at("daily_fade") == fade and atlas.json_at("throttle") == throttle
+    }
+  })
+}
