@@ -14,6 +14,7 @@ turns the result into priorities and throttles.
 | `ADMIN_TOKENS` | The admins, as `name:token` pairs with commas between. Required |
 | `CAPACITY` | The whole grid's speed, as cores × rating, on the days before the earliest count of cores. Required |
 | `DAILY_FADE` | The percentage of usage that's forgotten at each midnight. 10 by default. It isn't stored, so set it at every start |
+| `STET_MEMORY` | The memory limit, such as `512M`. See Memory, below. The container's or the machine's by default |
 | `HOST`, `PORT`, `DATA` | Where it listens and keeps its data: 127.0.0.1, 8080 and `data` by default |
 
 Promise a share, rate a site, report a job, and see where the group stands:
@@ -216,7 +217,7 @@ on billed cores and the two on who may change what are checked too.
 
 The routes' own code is compared with a plain model, on generated histories in which the shares, the
 counts, `CAPACITY` and the fade change too. Finding out who is calling, ending a delivery at today,
-the order of `uncounted`, refusing a `~` in an id and listing a receipt's `reruns` are only tested.
+the order of `uncounted`, refusing a `~` in an id and making a report's receipt are only tested.
 
 Tests also cover who may read what, and that no reply tells others what a site's jobs were, or tells
 another group or a scheduler where a group ran. Faded usage is shown to every key, so those tests
@@ -224,9 +225,12 @@ keep it the same, and someone who watches it may still infer something. They cov
 saved whole or not at all, and that reports, withdrawals and counts survive crashes, disk faults and
 races. Others run the server on data that the 2,000 MB release saved, and try a bad name or date in
 every route's path. That a refused request changes nothing is the store's doing, and is only tested.
+So is the rule that a retry under the same key gets its first reply and changes nothing.
+
 A script runs the built server with 1,000 groups, 1,000 sites, the largest report, the most reruns
-and the largest capacity. Another fills its memory, and sees that each read still gives the same
-answer.
+and the largest capacity. That reads go on with the memory full is only tested. Scripts fill it,
+with many counts or ratings too, and then restart, resend, list and withdraw, and see that each read
+still gives the same answer. Other tests hold a read's work to the memory that it can count on.
 
 ## Size
 
@@ -235,12 +239,34 @@ With ten years of 200 sites that each serve ten groups, a ranking took 0.1 s and
 Jobs are kept on disk for good, and each new one is compared with its id's other runs there. With
 four million stored, reports of 1,000 jobs were saved at about 110,000 jobs a second if the ids
 counted up, and 50,000 if they were random. The largest report, with 99 earlier runs of each of its
-1,000 ids, took under 0.2 s.
+1,000 ids, took under 0.2 s. With six million stored, a page of a site's list took about 1 ms.
 
 A ranking also reads every site's ratings once for each group. With 1,000 groups, and 1,000 sites of
-120 ratings each, that took 2 s. It may take up to 30 s. Once three quarters of the memory limit
-(`STET_MEMORY`) is in use, reports and long statements may get 507 or 503, but rankings go on.
+120 ratings each, that took 2 s. It may take up to 30 s. **On a large grid, many rankings that are
+asked for at once can get 504,** or 503 if the memory is full, so schedulers should spread their
+calls out. Where one took 0.75 s, twenty at once were all answered, but only half of 200 were.
 
 No allowance is stored either. A ranking reads every count, and works out each group's allowance day
 by day from the earliest. With 1,000 groups, and 1,000 sites of 120 counts each that go back to
 1970, that added 1 s. One group's standing or one day's capacity then took 0.03 s.
+
+## Memory
+
+The history of usage is kept in memory. That counts as full once 62% of `STET_MEMORY` is in use, and
+the rest is kept for reads and for the cache of jobs. A report with a new job then gets 507 until
+you raise the limit, and a long statement may get 503. Rankings, standings, capacities and lists of
+jobs go on, as do repeats, withdrawals and an admin's changes. That holds within these limits:
+
+- **Give it at least 128M.** A read can count on 1/128 of the limit, and that's enough for 1,000
+  groups and 1,000 sites whose counts and ratings fall on up to 5,000 different dates in all.
+- **Add 16M for each 1,000 dates beyond those.** So counts on every day since 1970 need 384M. With
+  over two million dates, no limit may be enough, since no request gets more than 256M.
+- **Raise the limit once reports get 507.** An admin's changes use up what's kept for reads, though
+  slowly: 120 counts at each of 1,000 sites take about 4M.
+- **Don't start it on data that's already past 62%,** as after lowering the limit. An earlier
+  release filled the memory to 75%, so if its data was near that, raise the limit by a quarter. Reads
+  work at first without that, but resent reports soon get 507, and reading or listing many jobs can
+  bring 503 for lists and rankings.
+
+Dozens of the largest reports at once can also run a small server out of memory for a moment. Some
+then get 500 or 503, and are safe to send again, and a read that comes just then may get 503.

@@ -73,3 +73,21 @@ test "a read needs little memory, however many rows it goes through" (extent: Ex
 test "a read needs little memory on the largest of those grids" {
   read_within_a_megabyte(Extent { groups: 1000, sites: 1000, rated: 600, counted: 600, ran: 50 })
 }
+
+// The capacity has a step for each date, and README.md gives the memory that those take.
+test "with 16M more for each 1,000 dates past 5,000, the capacity can still be worked out" {
+  dates = each(5000, 8200, 16_400, 32_800, 65_600)
+  var state = State {}
+  for day in 0..dates {
+    site = "s{day % 1000}"
+    _ = state.rate_site(site, Rating { from: 0, speed: 1 })
+    expect state.set_count(site, Count { from: day, cores: day % 7 })
+  }
+
+  frozen = Frozen.of(state)
+  memory_limit = (128 << 20) + (16 << 20) * (dates - 5000) / 1000
+  tasks.isolated(limits: tasks.Limits { memory: memory_limit / 128 }, () => {
+    grid = capacity.grid_of(frozen, Policy { capacity: 1000, fade: 10 })
+    expect grid.steps.size == dates
+  })
+}
