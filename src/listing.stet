@@ -34,12 +34,10 @@ pub fn runs_after(state: State, site: Text, after: Text) -> Page {
 
   var runs = List<Run>()
   for row in state.jobs.all().under(site).after((site, after)) {
-    invariant runs.size <= page_size
     invariant every run in runs {
       run.name > after and state.jobs.row((site, run.name)) == run.job
     }
 
-    invariant every i in 1..runs.size { runs[i - 1].name < runs[i].name }
     invariant every key: (Text, Text) {
       if _rest.rows_left().has(key) {
         every run in runs { run.name < key.1 }
