@@ -54,7 +54,7 @@ Every caller sends a bearer token. An admin may use any route, and issues the ot
 | `POST /sites/:site/keys`, `/groups/:group/keys`, `/schedulers/:name/keys` | admin | Issues a key to a site, a group's leader or a scheduler. Its `token` is shown once |
 | `GET /keys`, `DELETE /keys/:id` | admin | Lists or revokes keys |
 | `POST /sites/:site/jobs` | that site | Reports up to 1,000 finished jobs, all or none. It's safe to send again under the same key (see Retries) |
-| `GET /sites/:site/jobs` | that site | Lists its stored runs as `jobs`, 100 at a time, in the byte order of their names. Unless `next` is null, ask again with `?after=` and that name, percent-encoded |
+| `GET /sites/:site/jobs` | that site | Lists its stored runs as `jobs`, 100 at a time, in the byte order of their names, each as below but without its charges. Unless `next` is null, ask again with `?after=` and that name, percent-encoded |
 | `GET /sites/:site/jobs/:id` | that site | A job, or a rerun such as `j1~2`, with its charge for each day |
 | `DELETE /sites/:site/jobs/:id` | that site | Withdraws a wrong report of one run |
 | `GET /sites/:site/delivery/:month` | that site | What it `offered` (cores × speed × 86,400) and `charged` to all groups together, in total and for each of the month's `days`, up to today, on which either is above 0 |
@@ -255,7 +255,8 @@ by day from the earliest. With 1,000 groups, and 1,000 sites of 120 counts each 
 The history of usage is kept in memory. That counts as full once 62% of `STET_MEMORY` is in use, and
 the rest is kept for reads and for the cache of jobs. A report with a new job then gets 507 until
 you raise the limit, and a long statement may get 503. Rankings, standings, capacities and lists of
-jobs go on, as do repeats, withdrawals and an admin's changes. That holds within these limits:
+jobs go on. So do withdrawals, an admin's additions until about 75% is in use, and repeats until
+80%. That holds within these limits:
 
 - **Give it at least 128M.** A read can count on 1/128 of the limit, and that's enough for 1,000
   groups and 1,000 sites whose counts and ratings fall on up to 5,000 different dates in all.
@@ -264,9 +265,9 @@ jobs go on, as do repeats, withdrawals and an admin's changes. That holds within
 - **Raise the limit once reports get 507.** An admin's changes use up what's kept for reads, though
   slowly: 120 counts at each of 1,000 sites take about 4M.
 - **Don't start it on data that's already past 62%,** as after lowering the limit. An earlier
-  release filled the memory to 75%, so if its data was near that, raise the limit by a quarter. Reads
-  work at first without that, but resent reports soon get 507, and reading or listing many jobs can
-  bring 503 for lists and rankings.
+  release filled the memory to 75%, so if its data was near that, raise the limit by a quarter.
+  Reads work at first without that, but resent reports soon get 507, and reading or listing many
+  jobs can bring 503 for lists and rankings.
 
 Dozens of the largest reports at once can also run a small server out of memory for a moment. Some
 then get 500 or 503, and are safe to send again, and a read that comes just then may get 503.
