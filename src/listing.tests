@@ -1,19 +1,11 @@
 // The list of a site's runs, on the real server.
-import json { Json }
 import tasks
 import server/scenarios { anonymous, Reply }
-import ./scenes { admin, client_for, new_key, report, SentJob, set_rating, with_january_grid }
+import ./scenes {
+  a, admin, b, client_for, names_in, new_key, report, SentJob, set_rating, with_january_grid,
+}
 
 with scenarios
-
-const a = SentJob { cores: 8, started_at: "2027-01-05T00:00:00Z", seconds: 3600 }
-const b = SentJob { cores: 8, started_at: "2027-01-05T23:00:00Z", seconds: 7200 }
-
-data Listed is Json { id: Text }
-
-fn names_in(page: Reply) -> List<Text> {
-  json.decode<List<Listed>>(page.json_at("jobs")).map(job => job.id)
-}
 
 fn list(query: Str = "") -> Reply { admin().get("/sites/cern/jobs{query}") }
 

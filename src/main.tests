@@ -5,7 +5,7 @@ import json { Json }
 import random
 import time { Date }
 import server/scenarios { kill, move_clock, Reply, start }
-import ./scenes { admin, report, SentJob, set_count, set_rating, set_share, with_server }
+import ./scenes { admin, names_in, report, SentJob, set_count, set_rating, set_share, with_server }
 
 type Team = atlas | cms | lhcb
 type Lab = cern | ral
@@ -299,13 +299,10 @@ fn check_standing(reply: Reply, path: Str, standing: Standing) {
   expect reply.json_at("{path}throttle") == throttle
 }
 
-data ShownRun is Json { id: Text }
-
 // No history here has more than a page of runs.
 fn Model.check_list(self, lab: Lab) {
   names = @jobs.keys().filter(key => key.0 == lab).map(key => run_name(key.1, key.2))
-  shown = json.decode<List<ShownRun>>(admin().get("/sites/{lab}/jobs").json_at("jobs"))
-  expect shown.map(run => run.id) == names.sorted()
+  expect names_in(admin().get("/sites/{lab}/jobs")) == names.sorted()
 }
 
 fn Model.check_charges(self) {

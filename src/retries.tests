@@ -2,12 +2,12 @@
 import runtime
 import tasks
 import server/scenarios { kill, move_clock, power_loss, Reply, start, TestClient }
-import ./scenes { admin, new_key, report, SentJob, set_share, with_january_grid }
+import ./scenes {
+  a, admin, b, january_total, new_key, report, SentJob, set_share, with_january_grid,
+}
 
 with scenarios
 
-const a = SentJob { cores: 8, started_at: "2027-01-05T00:00:00Z", seconds: 3600 }
-const b = SentJob { cores: 8, started_at: "2027-01-05T23:00:00Z", seconds: 7200 }
 const corrected = SentJob { cores: 8, started_at: "2027-01-05T01:00:00Z", seconds: 3600 }
 
 fn send(client: TestClient, key: Str, jobs: [SentJob]) -> Reply {
@@ -20,10 +20,6 @@ fn withdraw(client: TestClient, key: Str, name: Str) -> Reply {
 
 fn listed() -> Reply { admin().get("/sites/cern/jobs") }
 
-fn atlas_total() -> Text {
-  admin().get("/groups/atlas/charges/2027-01").text_at("total")
-}
-
 fn correct_a(client: TestClient) {
   expect send(client, "r1", [a]).status() == 200
   expect withdraw(client, "d1", "j1").status() == 204
@@ -33,7 +29,7 @@ fn correct_a(client: TestClient) {
 fn expect_just_the_correction() {
   expect listed().int_at("jobs.size") == 1 and listed().text_at("jobs.0.id") == "j1"
   expect listed().text_at("jobs.0.started_at") == "2027-01-05T01:00:00.000Z"
-  expect atlas_total() == "288000.00"
+  expect january_total() == "288000.00"
 }
 
 test "a late retry gets its first reply, and doesn't undo a correction" {
@@ -74,7 +70,7 @@ test "a withdrawn job needs a new key to be reported again" {
     _ = send(admin(), "r1", [a])
     _ = withdraw(admin(), "d1", "j1")
     for (key, total) in [("r1", "0.00"), ("r2", "288000.00")] {
-      expect send(admin(), key, [a]).int_at("recorded") == 1 and atlas_total() == total
+      expect send(admin(), key, [a]).int_at("recorded") == 1 and january_total() == total
     }
   })
 }
@@ -140,11 +136,11 @@ test "whatever came since, a retry gets its first reply and changes nothing" (st
         start([])
       }
 
-      before = (listed().body, atlas_total())
+      before = (listed().body, january_total())
       for (key, write, first) in done {
         again = write.send(key)
         expect (again.status(), again.body) == (first.status(), first.body)
-        expect (listed().body, atlas_total()) == before
+        expect (listed().body, january_total()) == before
       }
     }
   })

@@ -1,12 +1,9 @@
 // Reruns, as a site sees them on the real server.
 import tasks
 import server/scenarios { kill, Reply, start }
-import ./scenes { admin, new_key, report, SentJob, with_january_grid }
+import ./scenes { a, admin, b, january_total, new_key, report, SentJob, with_january_grid }
 
 with scenarios
-
-const a = SentJob { cores: 8, started_at: "2027-01-05T00:00:00Z", seconds: 3600 }
-const b = SentJob { cores: 8, started_at: "2027-01-05T23:00:00Z", seconds: 7200 }
 
 const c = SentJob {
   group: "cms",
@@ -24,10 +21,6 @@ fn stored(name: Str) -> Reply { admin().get("/sites/cern/jobs/{name}") }
 
 fn withdraw(name: Str) {
   expect admin().delete("/sites/cern/jobs/{name}").status() == 204
-}
-
-fn atlas_total() -> Text {
-  admin().get("/groups/atlas/charges/2027-01").text_at("total")
 }
 
 fn expect_reused(job: SentJob) {
@@ -48,7 +41,7 @@ test "a rerun is stored under a name of its own, and both runs are charged" {
         expect rerun.text_at("charges.{at}.charge") == "288000.00"
       }
 
-      expect atlas_total() == "864000.00"
+      expect january_total() == "864000.00"
       expect admin().get("/groups/atlas").text_at("faded_usage") == "725760.00"
       kill()
       start([])
@@ -95,14 +88,14 @@ test "withdrawing a run frees its name, and leaves the others under theirs" {
     _ = send([a, b, c])
     third = stored("j1~3").body
     withdraw("j1~2")
-    expect atlas_total() == "288000.00" and stored("j1~3").body == third
+    expect january_total() == "288000.00" and stored("j1~3").body == third
 
     expect send([minute_from("2027-01-06T12:00:00Z")]).json_at("reruns") == `["j1~2"]`
     second = stored("j1~2").body
     withdraw("j1")
     expect stored("j1").status() == 404
     expect stored("j1~2").body == second and stored("j1~3").body == third
-    expect atlas_total() == "4800.00"
+    expect january_total() == "4800.00"
   })
 }
 
@@ -244,6 +237,6 @@ test "whatever fails, a rerun that's retried while the first run is withdrawn is
     expect send([b]).int_at("repeated") == 1 or replies[0].end is not :status(200)
     has_a = ["j1", "j1~2"].any(name => stored(name).contains(`"seconds":3600`))
     expect not has_a or replies[1].end is not :status(204)
-    expect atlas_total() == if has_a { "864000.00" } else { "576000.00" }
+    expect january_total() == if has_a { "864000.00" } else { "576000.00" }
   })
 }

@@ -69,3 +69,19 @@ pub data SentJob is Json {
 pub fn report(client: TestClient, site: Str, jobs: [SentJob]) -> Reply {
   client.post("/sites/{site}/jobs", json.object().put("jobs", jobs).finish())
 }
+
+// Two runs of j1, for the January grid. At cern, they're charged 288,000 and 576,000.
+pub const a = SentJob { cores: 8, started_at: "2027-01-05T00:00:00Z", seconds: 3600 }
+pub const b = SentJob { cores: 8, started_at: "2027-01-05T23:00:00Z", seconds: 7200 }
+
+// The total of atlas's statement for January 2027.
+pub fn january_total() -> Text {
+  admin().get("/groups/atlas/charges/2027-01").text_at("total")
+}
+
+data ListedRun is Json { id: Text }
+
+// The names of the runs on one page of a site's list.
+pub fn names_in(page: Reply) -> List<Text> {
+  json.decode<List<ListedRun>>(page.json_at("jobs")).map(run => run.id)
+}

@@ -3,7 +3,7 @@
 // `old`. Don't save it again with a later build.
 import tasks
 import server/scenarios { kill, start }
-import ./scenes { admin, report, SentJob, set_rating, with_server_on }
+import ./scenes { admin, january_total, report, SentJob, set_rating, with_server_on }
 
 with scenarios
 
@@ -23,10 +23,6 @@ fn two_gigabytes(id: Str) -> SentJob {
 fn billed(id: Str) -> (Int, Text) {
   job = admin().get("/sites/cern/jobs/{id}")
   (job.int_at("billed_cores"), job.text_at("total"))
-}
-
-fn january_total() -> Text {
-  admin().get("/groups/atlas/charges/2027-01").text_at("total")
 }
 
 test "an earlier job keeps its billed cores, and is still told from a different one" {
