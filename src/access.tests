@@ -4,7 +4,7 @@ import server/request_search
 import server/scenarios { anonymous }
 import server/two_worlds
 import ./scenes {
-  admin, client_for, new_key, report, SentJob, set_count, set_rating, set_share, set_up_grid,
+  admin, client_for, new_key, report, SentJob, set_count, set_rating, set_share, with_march_grid,
   with_server,
 }
 
@@ -74,8 +74,7 @@ test "no sequence of requests breaks a rule or panics" (seed: request_search.See
 // Every key sees each group's faded usage, so both worlds in these two tests have the same.
 test "only its own site can tell what a job was, or which ids are taken" with scenarios {
   set_time_limit(5m)
-  two_worlds.run(with_server, worlds => {
-    set_up_grid()
+  two_worlds.run(with_march_grid, worlds => {
     cern = new_key("sites/cern")
     others = ["sites/ral", "groups/atlas", "groups/cms", "schedulers/cern"].map(it => new_key(it))
     _ = worlds.secretly_either(
@@ -97,8 +96,7 @@ test "only its own site can tell what a job was, or which ids are taken" with sc
 
 test "another group can't tell where a group's work ran" with scenarios {
   set_time_limit(5m)
-  two_worlds.run(with_server, worlds => {
-    set_up_grid()
+  two_worlds.run(with_march_grid, worlds => {
     _ = worlds.secretly_either(
       owner: new_key("groups/atlas"),
       outsiders: [new_key("groups/cms"), new_key("schedulers/atlas"), anonymous()],

@@ -1,5 +1,5 @@
 import server/scenarios
-import ./scenes { admin, new_key, report, SentJob, set_rating, set_up_grid, with_server }
+import ./scenes { admin, new_key, report, SentJob, set_rating, with_march_grid }
 
 with scenarios
 
@@ -9,8 +9,7 @@ fn long_job() -> SentJob {
 }
 
 test "each day of a long job is charged at that day's rating" {
-  with_server(() => {
-    set_up_grid()
+  with_march_grid(() => {
     _ = set_rating("cern", "2027-02-28", "12.34")
     _ = report(admin(), "cern", [long_job()])
 
@@ -30,8 +29,7 @@ test "each day of a long job is charged at that day's rating" {
 }
 
 test "a core comes with 2,048 MB" {
-  with_server(() => {
-    set_up_grid()
+  with_march_grid(() => {
     for id, (cores, memory_mb, seconds, billed_cores, total) in [
       (1, 2048, 3600, 1, "36000.00"),
       (1, 2049, 3600, 2, "72000.00"),
@@ -49,8 +47,7 @@ test "a core comes with 2,048 MB" {
 }
 
 test "a job with 2 GB a core is billed for just its cores on both sides of midnight" {
-  with_server(() => {
-    set_up_grid()
+  with_march_grid(() => {
     _ = set_rating("cern", "2027-01-03", "12.5")
     sent = SentJob {
       cores: 8,
@@ -72,8 +69,7 @@ test "a job with 2 GB a core is billed for just its cores on both sides of midni
 }
 
 test "correcting a rating changes that site's charges and no other's" {
-  with_server(() => {
-    set_up_grid()
+  with_march_grid(() => {
     for site in ["cern", "ral"] { _ = report(admin(), site, [SentJob {}]) }
     before = admin().get("/groups/atlas/charges/2027-03")
     expect before.text_at("total") == "50400.00"
@@ -87,8 +83,7 @@ test "correcting a rating changes that site's charges and no other's" {
 }
 
 test "a leader sees only their group's charges, and a site only its own jobs" {
-  with_server(() => {
-    set_up_grid()
+  with_march_grid(() => {
     _ = report(admin(), "cern", [SentJob { id: "ce1.cern.ch#12.0" }])
     for holder in ["groups/atlas", "groups/cms", "sites/cern", "sites/ral", "schedulers/atlas"] {
       client = new_key(holder)

@@ -1,13 +1,12 @@
 import runtime
 import tasks
 import server/scenarios { Reply, kill, start }
-import ./scenes { admin, new_key, report, SentJob, set_rating, set_up_grid, with_server }
+import ./scenes { admin, new_key, report, SentJob, set_rating, with_march_grid }
 
 with scenarios
 
 test "a job is recorded once, however often it's sent" {
-  with_server(() => {
-    set_up_grid()
+  with_march_grid(() => {
     cern = new_key("sites/cern")
     expect report(cern, "cern", [SentJob {}, SentJob {}]).body
       == `{"recorded":1,"repeated":1,"reruns":[]}`
@@ -21,8 +20,7 @@ test "a job is recorded once, however often it's sent" {
 }
 
 test "a job that differs in anything isn't a repeat, even if it's billed the same" {
-  with_server(() => {
-    set_up_grid()
+  with_march_grid(() => {
     job = SentJob { cores: 1, memory_mb: 4000 }
     expect report(admin(), "cern", [job]).int_at("recorded") == 1
     for other in [
@@ -38,8 +36,7 @@ test "a job that differs in anything isn't a repeat, even if it's billed the sam
 }
 
 test "one bad job refuses the whole report, and the reply says which" {
-  with_server(() => {
-    set_up_grid()
+  with_march_grid(() => {
     for (job, status, code) in [
       (SentJob { cores: 2 }, 409, "id_reused"),
       (SentJob { id: "j2", group: "babar" }, 422, "unknown_group"),
@@ -56,8 +53,7 @@ test "one bad job refuses the whole report, and the reply says which" {
 }
 
 test "a job may start as the first rating does, and end as the report is sent" {
-  with_server(() => {
-    set_up_grid()
+  with_march_grid(() => {
     started_at = "2027-01-01T00:00:00Z"
     seconds = 59 * 86_400 + 9 * 3600
     expect report(admin(), "cern", [SentJob { started_at, seconds: seconds + 60 }]).status() == 422
@@ -66,8 +62,7 @@ test "a job may start as the first rating does, and end as the report is sent" {
 }
 
 test "a job that's out of range is refused" {
-  with_server(() => {
-    set_up_grid()
+  with_march_grid(() => {
     for job in [
       SentJob { id: "" },
       SentJob { id: ".." },
@@ -85,8 +80,7 @@ test "a job that's out of range is refused" {
 }
 
 test "only the site itself or an admin reports its jobs" {
-  with_server(() => {
-    set_up_grid()
+  with_march_grid(() => {
     for holder in ["sites/ral", "groups/atlas", "schedulers/cern"] {
       expect report(new_key(holder), "cern", [SentJob {}]).status() == 403
     }
@@ -96,8 +90,7 @@ test "only the site itself or an admin reports its jobs" {
 }
 
 test "when one job is sent three times at once, it's recorded once" {
-  with_server(() => {
-    set_up_grid()
+  with_march_grid(() => {
     replies =
       simulate(only: [], () => tasks.map_index(3, _ => report(admin(), "cern", [SentJob {}])))
     expect replies.sum(reply => reply.int_at("recorded")) == 1
@@ -105,8 +98,7 @@ test "when one job is sent three times at once, it's recorded once" {
 }
 
 test "a site can withdraw a wrong report, and send the right one" {
-  with_server(() => {
-    set_up_grid()
+  with_march_grid(() => {
     cern = new_key("sites/cern")
     wrong = SentJob { id: "j2", cores: 8000, started_at: "2027-02-28T23:30:00Z" }
     _ = report(cern, "cern", [SentJob {}, wrong])
@@ -126,8 +118,7 @@ fn send_batch(number: Int) -> Reply {
 
 test "whatever fails, an accepted report is kept whole, and a retry isn't charged twice" {
   set_time_limit(5m)
-  with_server(() => {
-    set_up_grid()
+  with_march_grid(() => {
     replies = simulate(() => tasks.map_index(2, number => send_batch(number)))
     for number, reply in replies {
       repeated = send_batch(number).int_at("repeated")
@@ -139,8 +130,7 @@ test "whatever fails, an accepted report is kept whole, and a retry isn't charge
 }
 
 test "a report that races with a correction ends up at the corrected rating" {
-  with_server(() => {
-    set_up_grid()
+  with_march_grid(() => {
     statuses = simulate(only: [], () => tasks.map_index(2, i => {
       if i == 0 { send_batch(0).status() } else { set_rating("cern", "2027-01-01", "5").status() }
     }))
@@ -151,8 +141,7 @@ test "a report that races with a correction ends up at the corrected rating" {
 }
 
 test "when a job is withdrawn twice and resent at once, it's charged once or not at all" {
-  with_server(() => {
-    set_up_grid()
+  with_march_grid(() => {
     _ = send_batch(0)
     replies = simulate(only: [], () => tasks.map_index(3, i => {
       if i == 0 { send_batch(0) } else { admin().delete("/sites/cern/jobs/a0") }
@@ -168,8 +157,7 @@ test "when a job is withdrawn twice and resent at once, it's charged once or not
 // The jobs are on disk and the ledger is in memory, so a crash could part them.
 test "whatever fails, a withdrawal takes back both the job and its charge, or neither" {
   set_time_limit(5m)
-  with_server(() => {
-    set_up_grid()
+  with_march_grid(() => {
     _ = send_batch(0)
     reply = simulate(() => admin().delete("/sites/cern/jobs/a0"))
     status = admin().get("/sites/cern/jobs/a0").status()
@@ -180,8 +168,7 @@ test "whatever fails, a withdrawal takes back both the job and its charge, or ne
 }
 
 test "with the memory full, a report is refused only if it has a new job" {
-  with_server(() => {
-    set_up_grid()
+  with_march_grid(() => {
     cern = new_key("sites/cern")
     _ = report(cern, "cern", [SentJob {}])
 

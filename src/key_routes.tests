@@ -1,8 +1,6 @@
 import tasks
 import server/scenarios { anonymous, kill, start }
-import ./scenes {
-  admin, client_for, new_key, report, SentJob, set_rating, set_share, set_up_grid, with_server,
-}
+import ./scenes { admin, client_for, new_key, report, SentJob, with_march_grid, with_server }
 
 with scenarios
 
@@ -33,9 +31,7 @@ test "a key needs its site or group to exist" {
 }
 
 test "no key can set a share or a rating, or issue a key" {
-  with_server(() => {
-    _ = set_share("atlas", "50")
-    _ = set_rating("cern", "2027-01-01", "10")
+  with_march_grid(() => {
     for holder in ["sites/cern", "groups/atlas", "schedulers/panda"] {
       client = new_key(holder)
       expect client.put("/groups/atlas", `{"share":90}`).status() == 403
@@ -46,8 +42,7 @@ test "no key can set a share or a rating, or issue a key" {
 }
 
 test "a report that races with its key's revocation is either saved or refused" {
-  with_server(() => {
-    set_up_grid()
+  with_march_grid(() => {
     issued = admin().post("/sites/cern/keys", "")
     statuses = simulate(only: [], () => tasks.map_index(2, i => {
       if i == 0 {
@@ -63,8 +58,7 @@ test "a report that races with its key's revocation is either saved or refused" 
 }
 
 test "a revoked key can't reach its records, even by repeating a request that worked" {
-  with_server(() => {
-    set_up_grid()
+  with_march_grid(() => {
     issued = ["sites/cern", "groups/atlas"].map(holder => admin().post("/{holder}/keys", ""))
     (site, leader) = (client_for("cern", issued[0]), client_for("atlas", issued[1]))
     repeater = site.with_header("idempotency-key", "first-report")

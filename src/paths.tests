@@ -1,16 +1,13 @@
 // What the routes say of a bad name or date in the path.
 import server/scenarios { anonymous, Reply, served_routes }
-import ./scenes { admin, new_key, report, SentJob, set_rating, set_share, with_server }
+import ./scenes {
+  admin, new_key, report, SentJob, set_rating, set_share, with_march_grid, with_server,
+}
 
 with scenarios
 
 const name_rule = "must be 1 to 64 of a-z, 0-9, - and _"
 const date_rule = "must be a real date in the form YYYY-MM-DD"
-
-fn set_up() {
-  expect set_share("atlas", "40").status() == 200
-  expect set_rating("cern", "2027-01-01", "10").status() == 200
-}
 
 fn expect_told(reply: Reply, field: Str, rule: Str) {
   expect reply.status() == 400 and reply.text_at("error") == "bad_request"
@@ -18,8 +15,8 @@ fn expect_told(reply: Reply, field: Str, rule: Str) {
 }
 
 test "creating something with a bad name says what a name must be" {
-  with_server(() => {
-    set_up()
+  with_march_grid(() => {
+    before = admin().get("/rankings").body
     expect_told(set_share("CMS", "10"), "group", name_rule)
     expect_told(set_share("a".repeat(65), "10"), "group", name_rule)
     expect_told(admin().post("/schedulers/PanDA/keys", ""), "scheduler", name_rule)
@@ -28,18 +25,16 @@ test "creating something with a bad name says what a name must be" {
     // The rule is written out twice, so see that a report words it the same way.
     expect_told(report(admin(), "cern", [SentJob { group: "CMS" }]), "jobs[0].group", name_rule)
 
-    rankings = admin().get("/rankings")
-    expect rankings.int_at("groups.size") == 1 and rankings.text_at("groups.0.group") == "atlas"
+    expect admin().get("/rankings").body == before
     expect admin().get("/keys").int_at("keys.size") == 0
   })
 }
 
 test "a rating with a bad date says what a date must be, unless its site is bad too" {
-  with_server(() => {
-    set_up()
-    expect_told(set_rating("ral", "2027-02-30", "10"), "from", date_rule)
-    expect_told(set_rating("RAL", "2027-02-30", "10"), "site", name_rule)
-    expect admin().get("/sites").body == `{"sites":["cern"]}`
+  with_march_grid(() => {
+    expect_told(set_rating("fnal", "2027-02-30", "10"), "from", date_rule)
+    expect_told(set_rating("FNAL", "2027-02-30", "10"), "site", name_rule)
+    expect admin().get("/sites").body == `{"sites":["cern","ral"]}`
   })
 }
 
@@ -52,8 +47,7 @@ test "a bad path is named ahead of a bad body" {
 }
 
 test "the caller is checked ahead of the path, and a lookup still finds nothing" {
-  with_server(() => {
-    set_up()
+  with_march_grid(() => {
     for (client, status) in [(new_key("sites/cern"), 403), (anonymous(), 401)] {
       expect client.put("/groups/CMS", `{"share":10}`).status() == status
       expect client.put("/sites/RAL/ratings/2027-02-30", `{"speed":10}`).status() == status
@@ -120,8 +114,7 @@ test "a write that can create a thing says what's wrong with its name, and no ot
   at: u8,
 ) {
   set_time_limit(5m)
-  with_server(() => {
-    set_up()
+  with_march_grid(() => {
     expect report(admin(), "cern", [SentJob {}]).status() == 200
 
     var tries = List<(Text, Text, Part, Reply)>()

@@ -1,5 +1,5 @@
 import server/scenarios { kill, run_command, start }
-import ./scenes { admin, report, SentJob, set_share, set_up_grid, with_server }
+import ./scenes { admin, report, SentJob, set_share, with_march_grid, with_server }
 
 with scenarios
 
@@ -22,8 +22,7 @@ test "the server doesn't start with a capacity or a fade that's out of range" {
 }
 
 test "the largest allowance is exact, though it's too large for 64 bits" {
-  with_server(() => {
-    set_up_grid()
+  with_march_grid(() => {
     _ = report(admin(), "cern", [SentJob {}])
     _ = set_share("cms", "0")
     _ = set_share("atlas", "100")

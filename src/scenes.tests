@@ -1,5 +1,11 @@
 // Helpers for the tests that run the real server on a simulated network, disk and clock. A scene
-// starts on 2027-03-01, just after 09:00 UTC.
+// starts just after 09:00 UTC, in one of these ways. In both grids, the groups atlas and cms have a
+// share of 40 each.
+//
+//                      Today       CAPACITY  Speeds
+//   with_server        2027-03-01  100       no sites or groups
+//   with_march_grid    2027-03-01  100       cern 10 and ral 4, from 2027-01-01
+//   with_january_grid  2027-01-07  1000      cern 10 and ral 12.5, from 2026-12-01
 import json { Json }
 import server/scenarios { Reply, TestClient, as_user, move_clock, start }
 import ./main
@@ -37,26 +43,29 @@ pub fn client_for(name: Str, issued: Reply) -> TestClient {
 // Returns a client with a new key for a holder such as "sites/cern" or "groups/atlas".
 pub fn new_key(holder: Str) -> TestClient { client_for(holder, admin().post("/{holder}/keys", "")) }
 
-// Adds the groups atlas and cms, and the sites cern and ral, whose speeds are 10 and 4.
-pub fn set_up_grid() {
+fn add_groups_and_sites(rated_from: Str, ral_speed: Str) {
   for group in ["atlas", "cms"] { expect set_share(group, "40").status() == 200 }
-  expect set_rating("cern", "2027-01-01", "10").status() == 200
-  expect set_rating("ral", "2027-01-01", "4").status() == 200
+  expect set_rating("cern", rated_from, "10").status() == 200
+  expect set_rating("ral", rated_from, ral_speed).status() == 200
 }
 
-// Runs a scene on 2027-01-07, with a CAPACITY of 1000. The groups atlas and cms have 40% each, and
-// since 2026-12-01 the speeds of cern and ral are 10 and 12.5.
-pub fn with_january_grid(scene: fn()) {
+pub fn with_march_grid(scene: fn()) {
   with_server(() => {
-    move_clock(24h * -53)
-    start(["CAPACITY=1000"])
-    for group in ["atlas", "cms"] { expect set_share(group, "40").status() == 200 }
-    expect set_rating("cern", "2026-12-01", "10").status() == 200
-    expect set_rating("ral", "2026-12-01", "12.5").status() == 200
+    add_groups_and_sites(rated_from: "2027-01-01", ral_speed: "4")
     scene()
   })
 }
 
+pub fn with_january_grid(scene: fn()) {
+  with_server(() => {
+    move_clock(24h * -53)
+    start(["CAPACITY=1000"])
+    add_groups_and_sites(rated_from: "2026-12-01", ral_speed: "12.5")
+    scene()
+  })
+}
+
+// By default, this is the first hour of today on the March grid.
 pub data SentJob is Json {
   id: Text = "j1",
   group: Text = "atlas",

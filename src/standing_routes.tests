@@ -1,7 +1,7 @@
 import server/scenarios { day, kill, move_clock, Reply, start }
 import ./scenes {
-  admin, new_key, report, SentJob, set_count, set_rating, set_share, set_up_grid, with_january_grid,
-  with_server,
+  admin, new_key, report, SentJob, set_count, set_rating, set_share, with_january_grid,
+  with_march_grid,
 }
 
 with scenarios
@@ -9,8 +9,7 @@ with scenarios
 fn usage_of(group: Str) -> Text { admin().get("/groups/{group}").text_at("faded_usage") }
 
 test "usage at all sites adds up, and fades at each midnight" {
-  with_server(() => {
-    set_up_grid()
+  with_march_grid(() => {
     for site in ["cern", "ral"] { _ = report(admin(), site, [SentJob {}]) }
     expect usage_of("atlas") == "50400.00" and usage_of("cms") == "0.00"
     move_clock(14h)
@@ -25,16 +24,14 @@ test "usage at all sites adds up, and fades at each midnight" {
 }
 
 test "a job that's reported late has faded since it ran" {
-  with_server(() => {
-    set_up_grid()
+  with_march_grid(() => {
     _ = report(admin(), "cern", [SentJob { started_at: "2027-02-27T12:00:00Z" }])
     expect usage_of("atlas") == "29160.00"
   })
 }
 
 test "if the clock is set back, a day that's ahead counts again when it comes" {
-  with_server(() => {
-    set_up_grid()
+  with_march_grid(() => {
     _ = report(admin(), "cern", [SentJob {}])
     move_clock(-day)
     expect usage_of("atlas") == "0.00"
@@ -44,8 +41,7 @@ test "if the clock is set back, a day that's ahead counts again when it comes" {
 }
 
 test "a leader sees only their own group" {
-  with_server(() => {
-    set_up_grid()
+  with_march_grid(() => {
     expect new_key("groups/atlas").get("/groups/atlas").status() == 200
     expect new_key("groups/cms").get("/groups/atlas").status() == 403
     expect admin().get("/groups/babar").status() == 404
@@ -53,8 +49,7 @@ test "a leader sees only their own group" {
 }
 
 test "the ranking follows faded usage, and a corrected rating can turn it around" {
-  with_server(() => {
-    set_up_grid()
+  with_march_grid(() => {
     scheduler = new_key("schedulers/panda")
     _ = report(admin(), "cern", [SentJob { group: "atlas", cores: 96 }])
     _ = report(admin(), "ral", [SentJob { group: "cms", cores: 96 }])
@@ -71,9 +66,7 @@ test "the ranking follows faded usage, and a corrected rating can turn it around
 }
 
 test "a group is throttled only for using more than its share" {
-  with_server(() => {
-    set_up_grid()
-
+  with_march_grid(() => {
     // 40% of this grid is four of cern's cores.
     started_at = "2027-01-01T00:00:00Z"
     _ = report(admin(), "cern", [
@@ -89,8 +82,7 @@ test "a group is throttled only for using more than its share" {
 }
 
 test "a group that stops recovers on the day it was told, whatever the others do" {
-  with_server(() => {
-    set_up_grid()
+  with_march_grid(() => {
     leader = new_key("groups/atlas")
     _ = report(admin(), "cern", [SentJob { cores: 2000 }])
     told = leader.get("/groups/atlas")
