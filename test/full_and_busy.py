@@ -2,7 +2,9 @@
 """Reads go on, whatever the callers of a full server do. The argument is a seed for what they do."""
 import random
 import sys
-from full_server import *
+from concurrent.futures import ThreadPoolExecutor
+from built_server import SITES, call, put_all, running, set_up_grid, succeed, year_long_job
+from full_server import MONTHS, expect_replies, read_all
 
 rng = random.Random(int(sys.argv[1]) if sys.argv[1:] else 2)
 GROUPS = ["atlas", "cms"] + [f"{number:064}" for number in range(998)]

@@ -1,6 +1,7 @@
 #!/usr/bin/env python3
 """Reads go on when the reports that filled the memory are sent again after a restart."""
-from full_server import *
+from built_server import running, set_up_grid
+from full_server import expect_replies, fill, read_all
 
 with running("128M"):
     set_up_grid(share=20)

@@ -1,17 +1,8 @@
-"""What the scripts that fill the built server's memory have in common."""
-import contextlib
-import http.client
+"""How the scripts fill the built server's memory, and see that its reads go on."""
 import json
-import os
 import re
-import socket
-import subprocess
-import uuid
-from concurrent.futures import ThreadPoolExecutor
+from built_server import SITES, call, put_all, running, set_up_grid, succeed, year_long_job
 
-TOKEN = "a-long-token-for-the-admin"
-PORT = int(os.environ["PORT"])
-SITES = [f"s{number}" for number in range(1000)]
 MONTHS = [f"{year}-{month:02}-01" for year in range(2017, 2027) for month in range(1, 13)]
 
 # One for each route that reads. The month is a quiet one, since a server that's short of memory
@@ -31,84 +22,6 @@ READS = [
     "/keys",
     "/healthz",
 ]
-
-
-@contextlib.contextmanager
-def running(memory, capacity=1000):
-    """Runs the server with this memory limit, and then kills it."""
-    settings = {"ADMIN_TOKENS": f"root:{TOKEN}", "CAPACITY": str(capacity), "STET_MEMORY": memory}
-    with open("log", "w+") as log:
-        server = subprocess.Popen(
-            [os.environ["PROGRAM"]], env=os.environ | settings, stdout=subprocess.PIPE, stderr=log
-        )
-        try:
-            assert server.stdout.readline(), "the server didn't start"
-            yield
-        except Exception:
-            print(*[line for line in open("log") if " audit: " not in line][-40:], sep="")
-            raise
-        finally:
-            server.kill()
-            server.wait()
-
-
-def call(method, path, body=None, key=None):
-    connection = http.client.HTTPConnection("127.0.0.1", PORT, timeout=60)
-    headers = {"authorization": f"Bearer {TOKEN}", "content-type": "application/json"}
-    if key:
-        headers["idempotency-key"] = key
-    connection.request(method, path, body and json.dumps(body), headers)
-    response = connection.getresponse()
-    text = response.read()
-    connection.close()
-    return response.status, text
-
-
-def succeed(method, path, body=None, key=None):
-    status, text = call(method, path, body, key)
-    assert status == 200, (method, path, status, text)
-    return json.loads(text)
-
-
-def put_all(paths, body, keyed=False):
-    """Sends the requests without waiting for each reply, which is many times quicker."""
-    text = json.dumps(body)
-    headers = (
-        f"host: 127.0.0.1\r\nauthorization: Bearer {TOKEN}\r\n"
-        f"content-type: application/json\r\ncontent-length: {len(text)}\r\n"
-    )
-
-    def request(path):
-        key = f"idempotency-key: {uuid.uuid4()}\r\n" if keyed else ""
-        return f"PUT {path} HTTP/1.1\r\n{headers}{key}\r\n{text}"
-
-    def put(some):
-        requests = "".join(map(request, some))
-        last = "GET /healthz HTTP/1.1\r\nhost: 127.0.0.1\r\nconnection: close\r\n\r\n"
-        with socket.create_connection(("127.0.0.1", PORT), timeout=60) as connection:
-            connection.sendall((requests + last).encode())
-            replies = connection.makefile("rb").read()
-        assert replies.count(b"HTTP/1.1 200 ") == len(some) + 1, replies[-500:]
-
-    with ThreadPoolExecutor(32) as pool:
-        list(pool.map(put, [paths[at : at + 100] for at in range(0, len(paths), 100)]))
-
-
-def set_up_grid(share):
-    for group in ["atlas", "cms"]:
-        succeed("PUT", f"/groups/{group}", {"share": share})
-    put_all([f"/sites/{site}/ratings/1970-01-01" for site in SITES], {"speed": 1})
-
-
-def year_long_job(group, year):
-    return {
-        "id": f"{group}-{year}",
-        "group": group,
-        "cores": 1,
-        "memory_mb": 0,
-        "started_at": f"{year}-01-01T00:00:00Z",
-        "seconds": 365 * 86_400,
-    }
 
 
 def fill():
@@ -139,3 +52,17 @@ def read_all(paths=READS):
 def expect_replies(replies):
     wrong = {path: text for path, text in read_all(replies).items() if text != replies[path]}
     assert not wrong, wrong
+
+
+def check_full_with_monthly(kind, body, capacity):
+    """Gives each site monthly "cores" or "ratings", fills the memory, and compares the reads."""
+    with running("128M"):
+        set_up_grid(share=10)
+        put_all([f"/sites/{site}/{kind}/{date}" for site in SITES for date in MONTHS], body)
+        fill()
+        when_full = read_all()
+        assert succeed("GET", "/capacity/2027-01-07")["capacity"] == capacity
+
+    for memory in ["128M", "1G"]:
+        with running(memory):
+            expect_replies(when_full)

@@ -1,6 +1,7 @@
 #!/usr/bin/env python3
 """A retry gets its first receipt, however long, when the store will only keep a short reply."""
-from full_server import *
+from built_server import call, running, set_up_grid, succeed, year_long_job
+from full_server import fill
 
 
 def runs_in(year):

@@ -1,6 +1,6 @@
 #!/usr/bin/env python3
 """A caller has no quota of idempotency keys, where the store's default is 100,000 a day."""
-from full_server import *
+from built_server import put_all, running, set_up_grid, succeed, year_long_job
 
 with running("128M"):
     set_up_grid(share=10)
