@@ -1,5 +1,7 @@
 import server/scenarios
-import ./scenes { admin, new_key, report, SentJob, set_rating, with_march_grid }
+import ./scenes {
+  a, admin, names_in, new_key, report, SentJob, set_rating, with_january_grid, with_march_grid,
+}
 
 with scenarios
 
@@ -25,6 +27,19 @@ test "each day of a long job is charged at that day's rating" {
     expect month.json_at("charges") == job.json_at("charges")
     expect month.text_at("total") == "3600493.60"
     expect admin().get("/groups/atlas/charges/2027-03").text_at("total") == "0.00"
+  })
+}
+
+test "a job of no length is stored, and has no charges" {
+  with_january_grid(() => {
+    expect report(admin(), "cern", [SentJob { ..a, seconds: 0 }]).int_at("recorded") == 1
+    expect names_in(admin().get("/sites/cern/jobs")) == ["j1"]
+
+    job = admin().get("/sites/cern/jobs/j1")
+    expect job.int_at("billed_cores") == 8
+    expect job.json_at("charges") == "[]" and job.text_at("total") == "0.00"
+    expect admin().get("/groups/atlas/charges/2027-01").json_at("charges") == "[]"
+    expect admin().get("/sites/cern/delivery/2027-01").json_at("days") == "[]"
   })
 }
 

@@ -1,7 +1,9 @@
 import runtime
 import tasks
 import server/scenarios { Reply, kill, start }
-import ./scenes { admin, new_key, report, SentJob, set_rating, with_march_grid }
+import ./scenes {
+  a, admin, names_in, new_key, report, SentJob, set_rating, with_january_grid, with_march_grid,
+}
 
 with scenarios
 
@@ -76,6 +78,20 @@ test "a job that's out of range is refused" {
     ] {
       expect report(admin(), "cern", [job]).status() == 400
     }
+  })
+}
+
+test "a report may be empty, and one with too many jobs or a bad id says which" {
+  with_january_grid(() => {
+    expect report(admin(), "cern", []).body == `{"recorded":0,"repeated":0,"reruns":[]}`
+    too_many = report(admin(), "cern", List.filled(1001, a))
+    expect too_many.status() == 400 and too_many.text_at("field") == "jobs"
+    for id in ["x".repeat(201), ".a"] {
+      refused = report(admin(), "cern", [SentJob { ..a, id }])
+      expect refused.status() == 400 and refused.text_at("field") == "jobs[0].id"
+    }
+
+    expect names_in(admin().get("/sites/cern/jobs")).is_empty()
   })
 }
 

@@ -3,7 +3,7 @@ import runtime
 import tasks
 import server/scenarios { kill, move_clock, power_loss, Reply, start, TestClient }
 import ./scenes {
-  a, admin, b, january_total, new_key, report, SentJob, set_share, with_january_grid,
+  a, admin, b, january_total, names_in, new_key, report, SentJob, set_share, with_january_grid,
 }
 
 with scenarios
@@ -75,12 +75,38 @@ test "a withdrawn job needs a new key to be reported again" {
   })
 }
 
+test "a retry's receipt names the same reruns, among repeats and other ids" {
+  with_january_grid(() => {
+    _ = report(admin(), "cern", [a])
+    jobs = [SentJob { ..a, id: "j2" }, a, b, SentJob { ..b, id: "j2" }]
+    receipt = `{"recorded":3,"repeated":1,"reruns":["j1~2","j2~2"]}`
+    expect send(admin(), "r1", jobs).body == receipt
+    expect admin().delete("/sites/cern/jobs/j1~2").status() == 204
+
+    expect send(admin(), "r1", jobs).body == receipt and january_total() == "1152000.00"
+    expect send(admin(), "r2", jobs).body == `{"recorded":1,"repeated":3,"reruns":["j1~2"]}`
+    expect january_total() == "1728000.00"
+  })
+}
+
 test "a request that's refused doesn't use up its key" {
   with_january_grid(() => {
     job = SentJob { ..a, group: "dune" }
     expect send(admin(), "r1", [job]).status() == 422
     _ = set_share("dune", "1")
     expect send(admin(), "r1", [job]).int_at("recorded") == 1
+  })
+}
+
+test "a withdrawal uses up its key only once it has found its run" {
+  with_january_grid(() => {
+    expect withdraw(admin(), "d1", "j1").status() == 404
+    for total in ["0.00", "288000.00"] {
+      expect report(admin(), "cern", [a]).int_at("recorded") == 1
+      expect withdraw(admin(), "d1", "j1").status() == 204 and january_total() == total
+    }
+
+    expect names_in(listed()) == ["j1"]
   })
 }
 

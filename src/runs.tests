@@ -166,6 +166,16 @@ test "a run that's sent again is a repeat, whichever others have been withdrawn"
   })
 }
 
+test "a start that's written with an offset or a fraction of a second is still a repeat" {
+  with_january_grid(() => {
+    _ = send([a])
+    starts = ["2027-01-05T01:00:00+01:00", "2027-01-05T00:00:00.9Z"]
+    receipt = send(starts.map(started_at => SentJob { ..a, started_at }))
+    expect receipt.body == `{"recorded":0,"repeated":2,"reruns":[]}`
+    expect january_total() == "288000.00"
+  })
+}
+
 test "a job can't overlap a rerun, even once the first run is withdrawn" {
   with_january_grid(() => {
     _ = send([a, b])

@@ -14,10 +14,14 @@ const admin_token = "a-long-token-for-the-admin"
 
 pub fn with_server(scene: fn()) { with_server_on([], scene) }
 
-// The same, on a disk that starts with these files.
-pub fn with_server_on(files: [(Str, [u8])], scene: fn()) {
+// The same, on a disk that starts with these files, and so many days earlier.
+pub fn with_server_on(files: [(Str, [u8])], days_earlier: Int = 0, scene: fn()) {
   settings = ["ADMIN_TOKENS=root:{admin_token}", "CAPACITY=100"]
-  scenarios.run(main.main, settings: settings, files: files, scene)
+  scenarios.run(main.main, autostart: false, settings: settings, files: files, () => {
+    move_clock(24h * -days_earlier)
+    start([])
+    scene()
+  })
 }
 
 pub fn admin() -> TestClient {

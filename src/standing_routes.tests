@@ -1,6 +1,6 @@
 import server/scenarios { day, kill, move_clock, Reply, start }
 import ./scenes {
-  admin, new_key, report, SentJob, set_count, set_rating, set_share, with_january_grid,
+  a, admin, b, new_key, report, SentJob, set_count, set_rating, set_share, with_january_grid,
   with_march_grid,
 }
 
@@ -110,6 +110,24 @@ fn atlas_ran(cores: Int, from: Str, days: Int) {
 
 fn recovery() -> (Int, Text) {
   (atlas().int_at("days_to_recover"), atlas().text_at("recovers_on"))
+}
+
+test "a group with no share ranks last and is stopped, but its jobs are still accepted" {
+  with_january_grid(() => {
+    _ = report(admin(), "cern", [a])
+    _ = set_share("atlas", "0")
+    expect usage_of("atlas") == "233280.00" and allowance_of("atlas") == "0.00"
+    expect atlas().int_at("priority") == 0 and atlas().json_at("throttle") == "0.00"
+    expect recovery() == (145, "2027-06-01")
+
+    rankings = admin().get("/rankings")
+    for at, group in ["cms", "atlas"] {
+      expect rankings.text_at("groups.{at}.group") == group
+      expect rankings.int_at("groups.{at}.rank") == at + 1
+    }
+
+    expect report(admin(), "cern", [b]).json_at("reruns") == `["j1~2"]`
+  })
 }
 
 test "the allowance only moves once the capacity does, and then day by day" {

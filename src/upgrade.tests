@@ -1,12 +1,13 @@
-// Runs the server on data that was really saved by the release in which a core came with 2,000 MB.
-// It has the group atlas at a share of 40, the site cern at speed 10 from 2027-01-01, and the job
-// `old`. Don't save it again with a later build.
+// Runs the server on data that earlier releases really saved. Don't save it again with a later
+// build.
 import tasks
 import server/scenarios { kill, start }
-import ./scenes { admin, january_total, report, SentJob, set_rating, with_server_on }
+import ./scenes { a, admin, b, january_total, report, SentJob, set_rating, with_server_on }
 
 with scenarios
 
+// This is from the release in which a core came with 2,000 MB. It has the group atlas at a share of
+// 40, the site cern at speed 10 from 2027-01-01, and the job `old`.
 const header: [u8] = embed "../test/earlier_data/state.0"
 const journal: [u8] = embed "../test/earlier_data/state.1"
 
@@ -97,5 +98,25 @@ test "whatever fails, withdrawing an earlier job takes back just what it added, 
     status = admin().get("/sites/cern/jobs/old").status()
     expect status == 404 or (status == 200 and reply.end is not :status(204))
     expect january_total() == if status == 404 { "0.00" } else { "72000.00" }
+  })
+}
+
+// This is from commit 6e51bfc, which kept a report's whole receipt under its key. At 13:39 on
+// 2027-01-07, the admin reported `a` and `b` at cern with the key r1, and withdrew j1~2.
+const receipt_header: [u8] = embed "../test/receipt_data/state.0"
+const receipt_journal: [u8] = embed "../test/receipt_data/state.1"
+const receipt_secret: [u8] = embed "../test/receipt_data/state.repeats"  // Replaying needs this.
+
+test "a retry still gets a receipt that was kept whole, and changes nothing" {
+  files = [
+    ("data/state.0", receipt_header),
+    ("data/state.1", receipt_journal),
+    ("data/state.repeats", receipt_secret),
+  ]
+
+  with_server_on(files, days_earlier: 52, () => {  // That's the next morning.
+    again = report(admin().with_header("idempotency-key", "r1"), "cern", [a, b])
+    expect again.body == `{"recorded":2,"repeated":0,"reruns":["j1~2"]}`
+    expect again.contains("x-already-done") and january_total() == "288000.00"
   })
 }

@@ -1,0 +1,1 @@
+срxЃOС#hк%Пт#6OЃD&РуD#мrЎКuXл
