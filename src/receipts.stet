@@ -12,7 +12,7 @@ pub data Outcomes is Json { numbers: List<u8> }
 
 pub fn Outcomes.add(edit self, outcome: Outcome) {
   @numbers.push(match outcome {
-    :recorded(name) => u8(runs.number_of(name))
+    :recorded(number) => u8(number)
     :repeated => 0
   })
 }

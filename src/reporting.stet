@@ -1,11 +1,11 @@
 // Accepting a site's report of a finished job, and taking one back.
 import ./jobs { Job }
 import ./ledger { part_of }
-import ./runs
+import ./runs { RunNumber }
 import ./state { State }
 
-// A job that's recorded has the name that it was stored under.
-pub type Outcome = recorded(Text) | repeated
+// A job that's recorded has the number of the run that it was stored as.
+pub type Outcome = recorded(RunNumber) | repeated
 pub type Refusal = id_reused | unknown_group | not_finished | no_rating | too_much_usage
 
 // Why NOTES.md says that this report has to be refused, or none if it has to be accepted.
@@ -34,8 +34,9 @@ pub fn record(edit state: State, site: Text, id: Text, job: Job, now: Int) -> Ou
     (result is :repeated) == runs.is_repeat(old state, site, id, job)
   }
 
-  claim if succeeds and result is :recorded(name) {
-    runs.is_first_free(old state, site, id, name)
+  claim if succeeds and result is :recorded(number) {
+    name = runs.name_of(id, number)
+    runs.is_first_free(old state, site, id, number)
       and runs.run_named(state, site, id, name) == job
       and changes_only_job(state, old state, site, name)
   }
@@ -64,7 +65,7 @@ pub fn record(edit state: State, site: Text, id: Text, job: Job, now: Int) -> Ou
     }
   }
 
-  name = match runs.place_for(state, site, id, job) {
+  number = match runs.place_for(state, site, id, job) {
     :already_stored => return :repeated
     :no_place => fail Refusal.id_reused
     :free(free) => free
@@ -75,8 +76,8 @@ pub fn record(edit state: State, site: Text, id: Text, job: Job, now: Int) -> Ou
   if state.sites.get(site)?.speed_on(job.first_day()) is none { fail Refusal.no_rating }
 
   state.ledger.book(site, job) catch _ { fail Refusal.too_much_usage }
-  state.jobs.insert((site, name), job)
-  :recorded(name)
+  state.jobs.insert((site, runs.name_of(id, number)), job)
+  :recorded(number)
 }
 
 // Forgets a job that was reported by mistake, and none of its other runs. `id` is the name that

@@ -5,6 +5,9 @@ import ./state { State }
 
 const max_runs = 100
 
+// Run 1 is stored under the id itself.
+pub type RunNumber = Int where 1 <= it <= max_runs
+
 // The job that's stored under this name, if the name is the id's or one of its reruns'.
 pub spec fn run_named(state: State, site: Text, id: Text, name: Text) -> Job? {
   if name == id or name.starts_with(id + "~") { state.jobs.row((site, name)) } else { none }
@@ -35,13 +38,13 @@ pub spec fn are_taken(state: State, site: Text, id: Text, count: Int) -> Bool {
   every number in 1..count + 1 { state.jobs.row((site, name_of(id, number))) is not none }
 }
 
-pub spec fn is_first_free(state: State, site: Text, id: Text, name: Text) -> Bool {
-  state.jobs.row((site, name)) is none and any number in 1..101 {
-    name == name_of(id, number) and are_taken(state, site, id, number - 1)
-  }
+pub spec fn is_first_free(state: State, site: Text, id: Text, number: Int) -> Bool {
+  1 <= number <= 100
+    and state.jobs.row((site, name_of(id, number))) is none
+    and are_taken(state, site, id, number - 1)
 }
 
-pub type Place = already_stored | free(Text) | no_place
+pub type Place = already_stored | free(RunNumber) | no_place
 
 // Where a reported job belongs among the site's runs of its id. A withdrawal may have freed any of
 // their names, even the id itself, so a free name doesn't show that the job is new.
@@ -50,9 +53,7 @@ pub fn place_for(state: State, site: Text, id: Text, job: Job) -> Place {
   claim (result is :free(_))
     == (is_apart(state, site, id, job) and not are_taken(state, site, id, 100))
 
-  claim if result is :free(name) {
-    is_first_free(state, site, id, name) and (name == id or name.starts_with(id + "~"))
-  }
+  claim if result is :free(number) { is_first_free(state, site, id, number) }
 
   prove every name: Text {
     name.starts_with(id + "~") == (id + "~" <= name < id + "\u{7f}")
@@ -88,8 +89,7 @@ pub fn place_for(state: State, site: Text, id: Text, job: Job) -> Place {
   for number in 1..max_runs + 1 {
     invariant are_taken(state, site, id, number - 1)
 
-    name = name_of(id, number)
-    if not runs.has(name) { return :free(name) }
+    if not runs.has(name_of(id, number)) { return :free(number) }
   }
 
   :no_place
@@ -97,14 +97,9 @@ pub fn place_for(state: State, site: Text, id: Text, job: Job) -> Place {
 
 pub fn name_of(id: Text, number: Int) -> Text {
   claim result == if number == 1 { id } else { id + "~" + "{number}" }
+  claim result == id or result.starts_with(id + "~")
 
   if number == 1 { id } else { "{id}~{number}" }
-}
-
-// The number that `name_of` made this name from.
-pub fn number_of(name: Text) -> Int {
-  digits = name.cut('~').1 else return 1
-  digits.to_int() else panic("only a rerun's name has a ~, and its number follows")
 }
 
 proof fn reruns_sort_together(id: Text, name: Text) {
