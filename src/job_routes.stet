@@ -8,7 +8,7 @@ import ./jobs { Cores, Job, Megabytes, Seconds, Timestamp }
 import ./memory
 import ./receipts { Outcomes }
 import ./reporting { Refusal }
-import ./state { database }
+import ./state { database, State }
 import ./units { Name }
 
 pub fn add_routes(edit router: http.Router<Text>) {
@@ -47,45 +47,37 @@ fn report_jobs(caller: SignedIn<Text>, request: Request, site: Name, report: Rep
   kept = database.write(request, caller, (state, tx) => {
     access.check_reporter(state, tx, site)
     if not state.sites.has(site) { fail error.not_found() }
-    if room is :for_no_report { fail memory.full() }
-
-    var outcomes = Outcomes { numbers: [] }
-    spec before = state
-    for index, reported in report.jobs {
-      // A report only adds jobs, each with the billed cores that are due today.
-      invariant every key: (Text, Text) {
-        if before.jobs.row(key) is some(stored) {
-          state.jobs.row(key) == stored
-        } else if state.jobs.row(key) is some(added) {
-          added.billed_cores == jobs.cores_to_bill(added.cores, added.memory_mb)
-        } else {
-          true
-        }
-      }
-
-      job = job_from(reported, index)
-      outcome = reporting.record(
-        edit state,
-        site,
-        reported.id,
-        job,
-        tx.now.seconds(),
-      ) catch refusal {
-        fail error.with_field(error_for(refusal), "jobs[{index}]")
-      }
-
-      outcomes.add(outcome)
-    }
-
-    if outcomes.recorded() > 0 and room is not :for_new_jobs { fail memory.full() }
-    http.json_of(200, outcomes)
+    outcomes = room.admit(() => record_jobs(edit state, site, report.jobs, tx.now))
+    outcomes.reply_to_keep()
   })
 
-  // For a key from before the upgrade, what was kept is the receipt itself.
-  body = kept.bytes()?.utf8() else panic("a report's reply is plain JSON")
-  outcomes = json.try_decode<Outcomes>(body) else return kept
-  reply = http.json_of(200, outcomes.receipt(report.jobs.map(job => job.id)))
-  if kept.is_repeat { reply.as_repeat() } else { reply }
+  receipts.reply_to_send(kept, report.jobs.map(job => job.id))
+}
+
+// Fails at the first job that's refused, and says which that was.
+fn record_jobs(edit state: State, site: Text, sent: [ReportedJob], now: Moment) -> Outcomes {
+  var outcomes = Outcomes()
+  for index, reported in sent {
+    // A report only adds jobs, each with the billed cores that are due today.
+    invariant every key: (Text, Text) {
+      if (old state).jobs.row(key) is some(stored) {
+        state.jobs.row(key) == stored
+      } else if state.jobs.row(key) is some(added) {
+        added.billed_cores == jobs.cores_to_bill(added.cores, added.memory_mb)
+      } else {
+        true
+      }
+    }
+
+    job = job_from(reported, index)
+    outcome = reporting.record(edit state, site, reported.id, job, now.seconds()) catch refusal {
+      fail error.with_field(error_for(refusal), "jobs[{index}]")
+    }
+
+    outcomes.add(outcome)
+  }
+
+  outcomes
 }
 
 fn job_from(reported: ReportedJob, index: Int) -> Job {
