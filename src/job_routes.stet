@@ -1,15 +1,19 @@
-// The routes with which sites report their finished jobs.
+// The routes under /sites/:site/jobs, which report, withdraw, list and show finished jobs.
 import error
+import format { Flat }
 import json { Json }
-import server/http { Request, Response, SignedIn }
+import server/http { Later, Request, Response, SignedIn }
 import server/verbs { Verbs }
 import ./access
+import ./charge_routes { charge_view, ChargeView }
 import ./jobs { Cores, Job, Megabytes, Seconds, Timestamp }
+import ./listing
 import ./memory
 import ./receipts { Outcomes }
 import ./reporting { Refusal }
 import ./state { database, State }
-import ./units { Name }
+import ./statements
+import ./units { amount_text, Name }
 
 pub fn add_routes(edit router: http.Router<Text>) {
   router.with(http.Options { max_body: 1 << 20 }, group => {
@@ -17,6 +21,8 @@ pub fn add_routes(edit router: http.Router<Text>) {
   })
 
   router.write("DELETE /sites/:site/jobs/:id", withdraw_job)
+  router.read("GET /sites/:site/jobs", list_jobs)
+  router.read("GET /sites/:site/jobs/:id", show_job)
 }
 
 const id_letters = ascii_set_where(c => {
@@ -107,5 +113,60 @@ fn withdraw_job(caller: SignedIn<Text>, request: Request, site: Name, id: Str) -
     access.check_reporter(state, tx, site)
     if not reporting.withdraw(edit state, site, id) { fail error.not_found() }
     http.empty(204)
+  })
+}
+
+data RunView {
+  id: Text,
+  group: Text,
+  cores: Int,
+  memory_mb: Int,
+  started_at: Moment,
+  seconds: Int,
+  billed_cores: Int,
+}
+
+fn run_view(id: Str, job: Job) -> RunView {
+  RunView {
+    id,
+    group: job.group,
+    cores: job.cores,
+    memory_mb: job.memory_mb,
+    started_at: Moment.from_seconds(job.start),
+    seconds: job.seconds,
+    billed_cores: job.billed_cores,
+  }
+}
+
+data Cursor is http.Query { after: Text = "" }
+data JobList { jobs: List<RunView>, next: Text? }
+JobList is Json { writes_null = true }
+
+fn list_jobs(
+  caller: SignedIn<Text>,
+  request: Request,
+  site: Name,
+  cursor: Later<Cursor>,
+) -> JobList {
+  database.read(request, state => {
+    access.check_site(state, caller, site)
+    if not state.sites.has(site) { fail error.not_found() }
+
+    page = listing.runs_after(state, site, cursor.read().after)
+    JobList { jobs: page.runs.map(run => run_view(run.name, run.job)), next: page.next }
+  })
+}
+
+data JobView is Json { run: Flat<RunView>, charges: List<ChargeView>, total: Text }
+
+fn show_job(caller: SignedIn<Text>, request: Request, site: Name, id: Str) -> JobView {
+  database.read(request, state => {
+    access.check_site(state, caller, site)
+    (job, bill) = error.found(statements.for_job(state, site, id))
+    JobView {
+      run: Flat(run_view(id, job)),
+      charges: bill.days.map(charge => charge_view(site, charge)),
+      total: amount_text(bill.total),
+    }
   })
 }
