@@ -1,4 +1,7 @@
 // The routes under /sites/:site/jobs, which report, withdraw, list and show finished jobs.
+//
+// The API has the one word "id", both for the id in a report and for a stored run's name (see
+// runs.stet). So a path's `:id` is a name. It keeps that spelling because the audit log prints it.
 import error
 import format { Flat }
 import json { Json }
@@ -29,8 +32,8 @@ const id_letters = ascii_set_where(c => {
   c is 'a'..='z' | 'A'..='Z' | '0'..='9' | '-' | '_' | '.' | ':' | '#' | '@'
 })
 
-// A site's own name for a job. It has to work as a part of a path, which ".." wouldn't. It has
-// no "~", which is kept for the names of reruns.
+// What a site calls one of its jobs. It has to work as a part of a path, which ".." wouldn't. It
+// has no "~", which is kept for the names of reruns.
 type JobId = Text
   where 1 <= it.size <= 200 and it.bytes.all(c => id_letters.has(c)) and not it.starts_with("."),
     "must be 1 to 200 letters, digits and -_.:#@, and not begin with a dot"
@@ -109,15 +112,16 @@ fn error_for(refusal: Refusal) -> error.Error {
 }
 
 fn withdraw_job(caller: SignedIn<Text>, request: Request, site: Name, id: Str) -> Response {
+  name = id
   database.write(request, caller, (state, tx) => {
     access.check_reporter(state, tx, site)
-    if not reporting.withdraw(edit state, site, id) { fail error.not_found() }
+    if not reporting.withdraw(edit state, site, name) { fail error.not_found() }
     http.empty(204)
   })
 }
 
 data RunView {
-  id: Text,
+  name: Text,
   group: Text,
   cores: Int,
   memory_mb: Int,
@@ -126,9 +130,11 @@ data RunView {
   billed_cores: Int,
 }
 
-fn run_view(id: Str, job: Job) -> RunView {
+RunView is Json { name as "id" }
+
+fn run_view(name: Str, job: Job) -> RunView {
   RunView {
-    id,
+    name,
     group: job.group,
     cores: job.cores,
     memory_mb: job.memory_mb,
@@ -160,11 +166,12 @@ fn list_jobs(
 data JobView is Json { run: Flat<RunView>, charges: List<ChargeView>, total: Text }
 
 fn show_job(caller: SignedIn<Text>, request: Request, site: Name, id: Str) -> JobView {
+  name = id
   database.read(request, state => {
     access.check_site(state, caller, site)
-    (job, bill) = error.found(statements.for_job(state, site, id))
+    (job, bill) = error.found(statements.for_job(state, site, name))
     JobView {
-      run: Flat(run_view(id, job)),
+      run: Flat(run_view(name, job)),
       charges: bill.days.map(charge => charge_view(site, charge)),
       total: amount_text(bill.total),
     }

@@ -7,11 +7,11 @@ const page_size = 100
 pub data Run { name: Text, job: Job }
 
 // `next` is the last name on the page, if more runs follow it.
-pub data Page { runs: List<Run>, next: Text? }
+pub data RunPage { runs: List<Run>, next: Text? }
 
 // Returns the site's first runs whose names come after `after`, which needn't be stored. Every name
 // comes after "".
-pub fn runs_after(state: State, site: Text, after: Text) -> Page {
+pub fn runs_after(state: State, site: Text, after: Text) -> RunPage {
   claim result.runs.size <= 100
   claim every run in result.runs {
     run.name > after and state.jobs.row((site, run.name)) == run.job
@@ -50,9 +50,9 @@ pub fn runs_after(state: State, site: Text, after: Text) -> Page {
       }
     }
 
-    if runs.size == page_size { return Page { next: runs[page_size - 1].name, runs } }
+    if runs.size == page_size { return RunPage { next: runs[page_size - 1].name, runs } }
     runs.push(Run { name: row.key().1, job: row.value() })
   }
 
-  Page { runs, next: none }
+  RunPage { runs, next: none }
 }

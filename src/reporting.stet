@@ -38,10 +38,13 @@ pub fn record(edit state: State, site: Text, id: Text, job: Job, now: Int) -> Ou
     name = runs.name_of(id, number)
     runs.is_first_free(old state, site, id, number)
       and runs.run_named(state, site, id, name) == job
-      and changes_only_job(state, old state, site, name)
+      and changes_only_run(state, old state, site, name)
   }
 
-  claim if fails { changes_only_job(state, old state, site, id) }
+  claim if fails {
+    identical(state, State { ..old state, ledger: state.ledger })
+      and state.ledger.differs_only_at((old state).ledger, site)
+  }
 
   // Sending it again is a repeat, and it's never charged for a second that another run is.
   claim if succeeds { runs.is_repeat(state, site, id, job) }
@@ -65,9 +68,9 @@ pub fn record(edit state: State, site: Text, id: Text, job: Job, now: Int) -> Ou
     }
   }
 
-  number = match runs.place_for(state, site, id, job) {
+  number = match runs.slot_for(state, site, id, job) {
     :already_stored => return :repeated
-    :no_place => fail Refusal.id_reused
+    :no_slot => fail Refusal.id_reused
     :free(free) => free
   }
 
@@ -80,30 +83,30 @@ pub fn record(edit state: State, site: Text, id: Text, job: Job, now: Int) -> Ou
   :recorded(number)
 }
 
-// Forgets a job that was reported by mistake, and none of its other runs. `id` is the name that
-// it's stored under. Returns false if there's no such job.
-pub fn withdraw(edit state: State, site: Text, id: Text) -> Bool {
-  claim result == ((old state).jobs.row((site, id)) is not none)
-  claim changes_only_job(state, old state, site, id)
+// Forgets a run that was reported by mistake, and none of its id's others. Returns false if no run
+// has that name.
+pub fn withdraw(edit state: State, site: Text, name: Text) -> Bool {
+  claim result == ((old state).jobs.row((site, name)) is not none)
+  claim changes_only_run(state, old state, site, name)
   claim if (old state).is_valid() { state.is_valid() }
   claim before ledger.job_was_not_booked() { not (old state).is_valid() }
-  claim state.jobs.row((site, id)) is none
+  claim state.jobs.row((site, name)) is none
   claim result or identical(state, old state)
-  claim if (old state).jobs.row((site, id)) is some(job) {
+  claim if (old state).jobs.row((site, name)) is some(job) {
     every g: Text, s: Text, d: Int {
       state.ledger.used(g, s, d) == (old state).ledger.used(g, s, d) - part_of(job, site, g, s, d)
     }
   }
 
-  reported = state.jobs.get((site, id)) else return false
+  reported = state.jobs.get((site, name)) else return false
   state.ledger.unbook(site, reported)
-  state.jobs.remove((site, id))
+  state.jobs.remove((site, name))
   true
 }
 
-// Whether the two differ in nothing but this job and its site's part of the ledger.
-spec fn changes_only_job(after: State, before: State, site: Text, id: Text) -> Bool {
+// Whether the two differ in nothing but this run and its site's part of the ledger.
+spec fn changes_only_run(after: State, before: State, site: Text, name: Text) -> Bool {
   identical(after, State { ..before, jobs: after.jobs, ledger: after.ledger })
-    and after.jobs.differs_only_at(before.jobs, (site, id))
+    and after.jobs.differs_only_at(before.jobs, (site, name))
     and after.ledger.differs_only_at(before.ledger, site)
 }

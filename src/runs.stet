@@ -1,5 +1,7 @@
-// A job that's requeued runs again under the same id. Each run is stored as a job of its own, under
-// a name of its own: the id, or else the id with "~2" to "~100" added. No id has a "~" in it.
+// A job that's requeued runs again under the same id, and each run is stored as a job of its own.
+//
+// An id is what a site reports, and all of a job's runs share it. A name is what one run is stored
+// under: the id, or else the id with "~2" to "~100" added. No id has a "~" in it.
 import ./jobs { Job }
 import ./state { State }
 
@@ -44,11 +46,11 @@ pub spec fn is_first_free(state: State, site: Text, id: Text, number: Int) -> Bo
     and are_taken(state, site, id, number - 1)
 }
 
-pub type Place = already_stored | free(RunNumber) | no_place
+pub type Slot = already_stored | free(RunNumber) | no_slot
 
 // Where a reported job belongs among the site's runs of its id. A withdrawal may have freed any of
 // their names, even the id itself, so a free name doesn't show that the job is new.
-pub fn place_for(state: State, site: Text, id: Text, job: Job) -> Place {
+pub fn slot_for(state: State, site: Text, id: Text, job: Job) -> Slot {
   claim (result is :already_stored) == is_repeat(state, site, id, job)
   claim (result is :free(_))
     == (is_apart(state, site, id, job) and not are_taken(state, site, id, 100))
@@ -85,14 +87,14 @@ pub fn place_for(state: State, site: Text, id: Text, job: Job) -> Place {
   prove every name: Text { runs.get(name) == run_named(state, site, id, name) }
 
   if runs.any((_, run) => job.repeats(run)) { return :already_stored }
-  if runs.any((_, run) => job.clashes_with(run)) { return :no_place }
+  if runs.any((_, run) => job.clashes_with(run)) { return :no_slot }
   for number in 1..max_runs + 1 {
     invariant are_taken(state, site, id, number - 1)
 
     if not runs.has(name_of(id, number)) { return :free(number) }
   }
 
-  :no_place
+  :no_slot
 }
 
 pub fn name_of(id: Text, number: Int) -> Text {

@@ -92,9 +92,10 @@ pub fn january_total() -> Text {
   admin().get("/groups/atlas/charges/2027-01").text_at("total")
 }
 
-data ListedRun is Json { id: Text }
+data ListedRun { name: Text }
+ListedRun is Json { name as "id" }
 
 // The names of the runs on one page of a site's list.
 pub fn names_in(page: Reply) -> List<Text> {
-  json.decode<List<ListedRun>>(page.json_at("jobs")).map(run => run.id)
+  json.decode<List<ListedRun>>(page.json_at("jobs")).map(run => run.name)
 }

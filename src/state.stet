@@ -30,7 +30,8 @@ pub type State {
   pub counts: store.Table<Text, Counts> = store.Table(),
   pub keys: store.Table<Text, ApiKey, store.InMemory, KeyIndexes> = store.Table(),
 
-  // By site and id. Rankings never read these, and there may be millions, so they're on disk.
+  // By site and the run's name, which runs.stet makes from the job's id. Rankings never read these,
+  // and there may be millions, so they're on disk.
   pub jobs: store.Table<(Text, Text), Job, store.OnDisk> = store.Table(),
   pub ledger: Ledger = Ledger(),
 }

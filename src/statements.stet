@@ -5,18 +5,18 @@ import ./ratings { Ratings }
 import ./state { State }
 import ./units { Amount, Day }
 
-// Returns a stored job and its bill, or none if the site has no such job.
-pub fn for_job(state: State, site: Text, id: Text) -> (Job, Bill)? {
-  claim (result is none) == (state.jobs.row((site, id)) is none)
+// Returns a stored run and its bill, or none if the site has no run with that name.
+pub fn for_job(state: State, site: Text, name: Text) -> (Job, Bill)? {
+  claim (result is none) == (state.jobs.row((site, name)) is none)
   claim if result is some((job, bill)) {
-    state.jobs.row((site, id)) == job
+    state.jobs.row((site, name)) == job
       and state.sites.row(site) is some(ratings)
       and bill == charges.bill_for(job, ratings)
   }
 
   claim before charges.day_has_no_rating() { not state.is_valid() }
 
-  job = try state.jobs.get((site, id))
+  job = try state.jobs.get((site, name))
   ratings = state.sites.get(site) else charges.day_has_no_rating()
   (job, charges.bill_for(job, ratings))
 }

@@ -20,9 +20,9 @@ fn two_gigabytes(id: Str) -> SentJob {
   SentJob { id, cores: 1, memory_mb: 2048, started_at: "2027-01-02T00:00:00Z", seconds: 3600 }
 }
 
-// A job's billed cores and its total.
-fn billed(id: Str) -> (Int, Text) {
-  job = admin().get("/sites/cern/jobs/{id}")
+// A run's billed cores and its total.
+fn billed(name: Str) -> (Int, Text) {
+  job = admin().get("/sites/cern/jobs/{name}")
   (job.int_at("billed_cores"), job.text_at("total"))
 }
 
