@@ -1,5 +1,5 @@
 // What a site offered on each day, beside what all of the groups were charged there.
-import ./capacity { offer_at }
+import ./capacity { offered_by }
 import ./charges
 import ./jobs { seconds_per_day }
 import ./ratings { Ratings }
@@ -29,7 +29,7 @@ pub fn for_site(state: State, site: Text, first: Day, last: Day) -> Delivery? {
   (ratings, counts) = (try state.sites.get(site), state.counts_at(site))
   var lines = List<Line>()
   for day in first..last + 1 {
-    offered = i128(capacity.offer(ratings, counts, day)) * seconds_per_day
+    offered = i128(capacity.site_offer(ratings, counts, day)) * seconds_per_day
     charged = charges_on(state, site, ratings, day)
     if offered > 0 or charged > 0 { lines.push(Line { day, offered, charged }) }
   }
@@ -42,7 +42,7 @@ pub fn for_site(state: State, site: Text, first: Day, last: Day) -> Delivery? {
 spec fn lists_days(lines: [Line], state: State, site: Text, first: Day, end: Int) -> Bool {
   are_right = every line in lines {
     first <= line.day < end
-      and line.offered == offer_at(state, site, line.day) * 86_400
+      and line.offered == offered_by(state, site, line.day) * 86_400
       and line.charged == charged_to_all(state, site, line.day)
       and (line.offered > 0 or line.charged > 0)
   }
@@ -50,7 +50,7 @@ spec fn lists_days(lines: [Line], state: State, site: Text, first: Day, end: Int
   are_in_order = every i in 1..lines.size { lines[i - 1].day < lines[i].day }
   are_right and are_in_order and every day: Day {
     if first <= day < end
-        and (offer_at(state, site, day) > 0 or charged_to_all(state, site, day) > 0) {
+        and (offered_by(state, site, day) > 0 or charged_to_all(state, site, day) > 0) {
       any line in lines { line.day == day }
     }
   }
