@@ -4,11 +4,10 @@
 // capacity_proof.stet has what only the proof of that needs.
 part capacity_changes, capacity_proof
 
-import ./charges
 import ./counts { CountDay, Counts }
 import ./grid { Grid, Step }
 import ./policy { Policy }
-import ./ratings { Ratings }
+import ./ratings { rating_is_missing, Ratings }
 import ./state { State }
 import ./units { Day }
 
@@ -48,12 +47,12 @@ pub spec fn describes(grid: Grid, state: State) -> Bool {
 // What the site with these ratings and counts offers.
 pub fn site_offer(ratings: Ratings, counts: Counts, day: Day) -> Int {
   claim result == cores_times_speed(ratings, counts, day)
-  claim before charges.day_has_no_rating() {
+  claim before rating_is_missing() {
     any count in counts.entries { count.from < ratings.first_day() }
   }
 
   cores = counts.cores_on(day) else return 0
-  speed = ratings.speed_on(day) else charges.day_has_no_rating()
+  speed = ratings.speed_on(day) else rating_is_missing()
   cores * speed.units
 }
 

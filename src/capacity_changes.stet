@@ -5,7 +5,7 @@ part of capacity
 // visits the days on which a site's offer may change.
 pub fn grid_of(state: State, policy: Policy) -> Grid {
   claim result.policy == policy and describes(result, state)
-  claim before charges.day_has_no_rating() { not state.is_valid() }
+  claim before rating_is_missing() { not state.is_valid() }
 
   changes = changes_of(state)
   days = changes.keys().sorted()
@@ -45,7 +45,7 @@ pub fn grid_of(state: State, policy: Policy) -> Grid {
 // How the sites' total differs from the day before's, on each day that it may.
 fn changes_of(state: State) -> Map<Day, Int> {
   claim lists_changes(result, state)
-  claim before charges.day_has_no_rating() { not state.is_valid() }
+  claim before rating_is_missing() { not state.is_valid() }
 
   var changes = Map<Day, Int>()
   spec sites = state.counts.entries()
@@ -65,7 +65,7 @@ fn changes_of(state: State) -> Map<Day, Int> {
         or any_is_counted(sites[..done], day) == any_is_counted(sites[..done], day - 1)
     }
 
-    ratings = state.sites.get(site) else charges.day_has_no_rating()
+    ratings = state.sites.get(site) else rating_is_missing()
     add_changes(edit changes, ratings, state.counts_at(site))
   }
 
@@ -84,7 +84,7 @@ fn add_changes(edit changes: Map<Day, Int>, ratings: Ratings, counts: Counts) {
         - cores_times_speed(ratings, counts, day - 1)
   }
 
-  claim before charges.day_has_no_rating() {
+  claim before rating_is_missing() {
     any count in counts.entries { count.from < ratings.first_day() }
   }
 

@@ -1,6 +1,6 @@
 // Converting core-seconds at a site into the common unit.
 import ./jobs { Job }
-import ./ratings { Ratings }
+import ./ratings { rating_is_missing, Ratings }
 import ./units { Amount, Day, Speed }
 
 // What some work on one day at one site is charged.
@@ -10,14 +10,11 @@ pub fn charge_for(ratings: Ratings, day: Day, core_seconds: Size) -> Charge {
   claim result.day == day and result.core_seconds == core_seconds
   claim ratings.speed_on(day) == result.speed
   claim result.amount == core_seconds * result.speed.units
-  claim before day_has_no_rating() { day < ratings.first_day() }
+  claim before rating_is_missing() { day < ratings.first_day() }
 
-  speed = ratings.speed_on(day) else day_has_no_rating()
+  speed = ratings.speed_on(day) else rating_is_missing()
   Charge { day, core_seconds, speed, amount: i128(core_seconds) * i128(speed.units) }
 }
-
-// This has a name so that callers can claim not to reach it.
-pub fn day_has_no_rating() -> never { panic("work is only booked on a day that has a rating") }
 
 pub data Bill { days: List<Charge>, total: Amount }
 
@@ -35,7 +32,7 @@ pub fn bill_for(job: Job, ratings: Ratings) -> Bill {
       and charge.core_seconds == job.billed_cores * job.seconds_on(charge.day)
   }
 
-  claim before day_has_no_rating() { job.first_day() < ratings.first_day() }
+  claim before rating_is_missing() { job.first_day() < ratings.first_day() }
 
   var days = List<Charge>(), total: Amount = 0
   for piece in job.pieces() {

@@ -2,7 +2,7 @@
 import ./capacity { offered_by }
 import ./charges
 import ./jobs { seconds_per_day }
-import ./ratings { Ratings }
+import ./ratings { rating_is_missing, Ratings }
 import ./state { State }
 import ./units { Amount, Day }
 
@@ -24,7 +24,7 @@ pub fn for_site(state: State, site: Text, first: Day, last: Day) -> Delivery? {
       and delivery.charged == delivery.lines.sum(line => line.charged)
   }
 
-  claim before charges.day_has_no_rating() { not state.is_valid() }
+  claim before rating_is_missing() { not state.is_valid() }
 
   (ratings, counts) = (try state.sites.get(site), state.counts_at(site))
   var lines = List<Line>()
@@ -60,7 +60,7 @@ fn charges_on(state: State, site: Text, ratings: Ratings, day: Day) -> Amount {
   proved require identical(state.sites.row(site), some(ratings))
 
   claim result == charged_to_all(state, site, day)
-  claim before charges.day_has_no_rating() { not state.is_valid() }
+  claim before rating_is_missing() { not state.is_valid() }
 
   var total: Amount = 0
   for (group, _) in state.groups.all().to_list() {

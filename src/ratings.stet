@@ -34,6 +34,12 @@ pub fn Ratings.speed_on(self, day: Day) -> Speed? {
   if begun == 0 { none } else { @entries[begun - 1].speed }
 }
 
+// For a site that has no ratings at all, or none yet on a day that has work or a count of cores.
+// This has a name so that callers can claim not to reach it.
+pub fn rating_is_missing() -> never {
+  panic("every site has a rating, and so does each day on which it has work or a count")
+}
+
 // Adds a rating, or corrects the one with the same date.
 pub fn Ratings.set(edit self, rating: Rating) {
   claim every day: Day {

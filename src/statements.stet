@@ -1,7 +1,7 @@
 // What was charged for one job, or for a group's month.
 import ./charges { Bill, Charge }
 import ./jobs { Job }
-import ./ratings { Ratings }
+import ./ratings { rating_is_missing, Ratings }
 import ./state { State }
 import ./units { Amount, Day }
 
@@ -14,10 +14,10 @@ pub fn for_job(state: State, site: Text, name: Text) -> (Job, Bill)? {
       and bill == charges.bill_for(job, ratings)
   }
 
-  claim before charges.day_has_no_rating() { not state.is_valid() }
+  claim before rating_is_missing() { not state.is_valid() }
 
   job = try state.jobs.get((site, name))
-  ratings = state.sites.get(site) else charges.day_has_no_rating()
+  ratings = state.sites.get(site) else rating_is_missing()
   (job, charges.bill_for(job, ratings))
 }
 
@@ -55,7 +55,7 @@ pub fn for_group(state: State, group: Text, first: Day, last: Day) -> Statement 
   claim result.total == result.lines.sum(line => line.charge.amount)
   claim result.total
     == state.sites.entries().sum(((site, _)) => site_total(state, group, site, first, last + 1))
-  claim before charges.day_has_no_rating() { not state.is_valid() }
+  claim before rating_is_missing() { not state.is_valid() }
 
   var lines = List<Line>()
   spec sites = state.sites.entries()
@@ -71,7 +71,7 @@ pub fn for_group(state: State, group: Text, first: Day, last: Day) -> Statement 
     invariant lines.sum(line => line.charge.amount)
       == sites[..done].sum(((name, _)) => site_total(state, group, name, first, last + 1))
 
-    ratings = state.sites.get(site) else charges.day_has_no_rating()
+    ratings = state.sites.get(site) else rating_is_missing()
     lines.append(lines_at(state, group, site, ratings, first, last))
   }
 
@@ -103,7 +103,7 @@ fn lines_at(
   }
 
   claim result.sum(line => line.charge.amount) == site_total(state, group, site, first, last + 1)
-  claim before charges.day_has_no_rating() { not state.is_valid() }
+  claim before rating_is_missing() { not state.is_valid() }
 
   var lines = List<Line>()
   for day in first..last + 1 {

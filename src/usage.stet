@@ -4,7 +4,7 @@ part promises
 import ./charges
 import ./fading { Fade, faded_sum, left_overnight }
 import ./ledger { first_day_of, Ledger, Page, page_with }
-import ./ratings { Ratings }
+import ./ratings { rating_is_missing, Ratings }
 import ./state { State }
 import ./units { Amount, Day }
 
@@ -26,7 +26,7 @@ pub spec fn usage_on(state: State, group: Text, day: Day, fade: Fade) -> Int {
 
 pub fn faded_usage(state: State, group: Text, today: Day, fade: Fade) -> Amount {
   claim result == usage_on(state, group, today, fade)
-  claim before charges.day_has_no_rating() { not state.is_valid() }
+  claim before rating_is_missing() { not state.is_valid() }
 
   daily = daily_charges(state, group, today)
   proof daily_charges_fade_to_usage(state, group, today, daily, fade)
@@ -44,7 +44,7 @@ spec fn lists_totals(daily: [Amount], state: State, group: Text, today: Day) -> 
 // What the group was charged on each day from its first until today.
 fn daily_charges(state: State, group: Text, today: Day) -> List<Amount> {
   claim lists_totals(result, state, group, today)
-  claim before charges.day_has_no_rating() { not state.is_valid() }
+  claim before rating_is_missing() { not state.is_valid() }
 
   var tally = Tally { today }
   spec sites = state.sites.entries()
@@ -54,7 +54,7 @@ fn daily_charges(state: State, group: Text, today: Day) -> List<Amount> {
         or tally.on(day) == sites[..done].sum(((name, _)) => state.charged(group, name, day))
     }
 
-    ratings = state.sites.get(site) else charges.day_has_no_rating()
+    ratings = state.sites.get(site) else rating_is_missing()
     tally.add_site(state.ledger, group, site, ratings)
   }
 
@@ -83,7 +83,7 @@ fn Tally.add_site(edit self, ledger: Ledger, group: Text, site: Text, ratings: R
       or @on(day) == (old self).on(day) + price(ratings, day, ledger.used(group, site, day))
   }
 
-  claim before charges.day_has_no_rating() {
+  claim before rating_is_missing() {
     any day: Int {
       day < ratings.first_day() and ledger.used(group, site, day) > 0
     }
@@ -122,7 +122,7 @@ fn Tally.add_page(edit self, first_day: Int, page: Page, ratings: Ratings) {
           }
   }
 
-  claim before charges.day_has_no_rating() {
+  claim before rating_is_missing() {
     any offset, used in page.core_seconds { used > 0 and first_day + offset < ratings.first_day() }
   }
 
