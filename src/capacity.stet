@@ -5,6 +5,7 @@
 part capacity_changes, capacity_proof
 
 import ./counts { CountDay, Counts }
+import ./dated { has_one_from }
 import ./grid { Grid, Step }
 import ./policy { Policy }
 import ./ratings { rating_is_missing, Ratings }

@@ -50,8 +50,8 @@ proof fn steady_between_changes(state: State, changes: Map<Day, Int>, from: Day,
 
 // Whether this is the date of one of a site's counts, or of a rating that comes after its first.
 spec fn may_change(ratings: Ratings, counts: Counts, day: Day) -> Bool {
-  counts.entries.any(count => count.from == day)
-    or (ratings.has_one_from(day) and counts.cores_on(day) is not none)
+  has_one_from(counts.entries, day)
+    or (has_one_from(ratings.entries, day) and counts.cores_on(day) is not none)
 }
 
 proof fn site_is_steady(ratings: Ratings, counts: Counts, day: CountDay) {
@@ -59,5 +59,5 @@ proof fn site_is_steady(ratings: Ratings, counts: Counts, day: CountDay) {
   claim may_change(ratings, counts, day)
     or cores_times_speed(ratings, counts, day) == cores_times_speed(ratings, counts, day - 1)
 
-  prove ratings.has_one_from(day) or ratings.speed_on(day) == ratings.speed_on(day - 1)
+  prove has_one_from(ratings.entries, day) or ratings.speed_on(day) == ratings.speed_on(day - 1)
 }

@@ -1,8 +1,13 @@
-// A site's dated speed ratings. Each holds from its day until the next one begins.
+// A site's dated speed ratings. Each holds from its day until the next one.
 import server/store
+import ./dated { Dated, governs, has_one_from }
 import ./units { Day, Speed }
 
 pub data Rating { from: Day, speed: Speed }
+
+pub Rating is Dated {
+  fn day(self) -> Day { @from }
+}
 
 pub type Ratings { pub readonly entries: List<Rating> }
   claim @entries.size >= 1
@@ -14,24 +19,14 @@ pub fn Ratings.new(first: Rating) -> Ratings { Ratings { entries: [first] } }
 
 pub fn Ratings.first_day(self) -> Day { @entries[0].from }
 
-// Whether a rating that's dated `from` would be the one in force on `day`.
-pub spec fn Ratings.governs(self, from: Day, day: Day) -> Bool {
-  from <= day and every other in @entries { not (from < other.from <= day) }
-}
-
-pub spec fn Ratings.has_one_from(self, from: Day) -> Bool {
-  any rating in @entries { rating.from == from }
-}
-
 // Returns none for a day before the first rating.
 pub fn Ratings.speed_on(self, day: Day) -> Speed? {
   claim (result is none) == (day < @first_day())
   claim every rating in @entries {
-    if @governs(rating.from, day) { result == rating.speed }
+    if governs(@entries, rating.from, day) { result == rating.speed }
   }
 
-  begun = @entries.partition_point(rating => rating.from <= day)
-  if begun == 0 { none } else { @entries[begun - 1].speed }
+  dated.in_force(@entries, day)?.speed
 }
 
 // For a site that has no ratings at all, or none yet on a day that has work or a count of cores.
@@ -42,8 +37,9 @@ pub fn rating_is_missing() -> never {
 
 // Adds a rating, or corrects the one with the same date.
 pub fn Ratings.set(edit self, rating: Rating) {
+  claim dated.only_sets(@entries, old @entries, rating)
   claim every day: Day {
-    if (old self).governs(rating.from, day) {
+    if governs(old @entries, rating.from, day) {
       @speed_on(day) == rating.speed
     } else {
       @speed_on(day) == (old self).speed_on(day)
@@ -52,12 +48,7 @@ pub fn Ratings.set(edit self, rating: Rating) {
 
   claim @first_day() == min((old self).first_day(), rating.from)
 
-  at = @entries.partition_point(other => other.from < rating.from)
-  if at < @entries.size and @entries[at].from == rating.from {
-    @entries[at] = rating
-  } else {
-    @entries.insert(at, rating)
-  }
+  dated.set(edit @entries, rating)
 }
 
 pub type RemoveError = no_such_rating | first_rating
@@ -67,14 +58,14 @@ pub type RemoveError = no_such_rating | first_rating
 pub fn Ratings.remove(edit self, from: Day) {
   claim @first_day() == (old self).first_day()
   claim if fails { identical(self, old self) }
-  claim (fails :no_such_rating) == not (old self).has_one_from(from)
+  claim (fails :no_such_rating) == not has_one_from(old @entries, from)
   claim (fails :first_rating) == (from == (old self).first_day())
 
   // The days that it covered get the speed of the day before it, and the others keep theirs.
   claim if succeeds {
     every day: Day {
       @speed_on(day)
-        == (old self).speed_on(if (old self).governs(from, day) { from - 1 } else { day })
+        == (old self).speed_on(if governs(old @entries, from, day) { from - 1 } else { day })
     }
   }
 
@@ -83,7 +74,7 @@ pub fn Ratings.remove(edit self, from: Day) {
   _ = @entries.remove(at)
   prove every day: Day {
     @speed_on(day)
-      == (old self).speed_on(if (old self).governs(from, day) { from - 1 } else { day })
+      == (old self).speed_on(if governs(old @entries, from, day) { from - 1 } else { day })
   } by {
     removal_reprices(old self, self, at, day)
   }
@@ -94,13 +85,13 @@ proof fn removal_reprices(before: Ratings, after: Ratings, at: Int, day: Day) {
 
   spec from = before.entries[at].from
   claim after.speed_on(day)
-    == before.speed_on(if before.governs(from, day) { from - 1 } else { day })
+    == before.speed_on(if governs(before.entries, from, day) { from - 1 } else { day })
 
   if day >= before.first_day() {
     spec i = before.position_on(day)
     speed_at(before, i, day)
     if i == at {
-      prove before.governs(from, day)
+      prove governs(before.entries, from, day)
 
       // The previous rating was in force until this one began, and now it runs on.
       speed_at(before, at - 1, from - 1)
@@ -126,6 +117,6 @@ spec fn Ratings.position_on(self, day: Day) -> Int {
 proof fn speed_at(ratings: Ratings, at: Int, day: Day) {
   require ratings.is_in_force(at, day)
 
-  claim ratings.governs(ratings.entries[at].from, day)
+  claim governs(ratings.entries, ratings.entries[at].from, day)
   claim ratings.speed_on(day) == ratings.entries[at].speed
 }

@@ -4,6 +4,7 @@ import json { Json }
 import server/saved_state { Tx }
 import server/store
 import ./counts { Count, Counts }
+import ./dated { governs, has_one_from }
 import ./jobs { cores_to_bill, Job }
 import ./ledger { Ledger, Page, part_of }
 import ./ratings { Rating, Ratings, RemoveError }
@@ -103,6 +104,7 @@ pub fn State.rate_site(edit self, site: Text, rating: Rating) -> Ratings {
     other == site or @charged(group, other, day) == (old self).charged(group, other, day)
   }
 
+  claim if (old self).counts_are_rated() { @counts_are_rated() }
   claim identical(@sites.row(site), some(result))
   claim if (old self).sites.row(site) is none { result.entries == [rating] }
 
@@ -110,7 +112,7 @@ pub fn State.rate_site(edit self, site: Text, rating: Rating) -> Ratings {
   claim if (old self).sites.row(site) is some(was) {
     every group: Text, day: Day {
       @charged(group, site, day)
-        == if was.governs(rating.from, day) {
+        == if governs(was.entries, rating.from, day) {
           @ledger.used(group, site, day) * rating.speed.units
         } else {
           (old self).charged(group, site, day)
@@ -133,14 +135,14 @@ pub fn State.remove_rating(edit self, site: Text, from: Day) {
   claim if fails { identical(self, old self) }
   claim succeeds
     == ((old self).sites.row(site) is some(was)
-      and was.has_one_from(from)
+      and has_one_from(was.entries, from)
       and from > was.first_day())
 
   // At the site itself, the days that it covered fall back to the rating before it, and no others.
   claim if succeeds and (old self).sites.row(site) is some(was) {
     every group: Text, day: Day {
       @charged(group, site, day)
-        == if was.governs(from, day) {
+        == if governs(was.entries, from, day) {
           @ledger.used(group, site, day) * (was.speed_on(from - 1)?.units else 0)
         } else {
           (old self).charged(group, site, day)
@@ -178,8 +180,8 @@ pub fn State.set_count(edit self, site: Text, count: Count) -> Bool {
 // Returns false if the site has no count with that date.
 pub fn State.remove_count(edit self, site: Text, from: Day) -> Bool {
   claim @only_recounts(old self, site)
-  claim result == (old self).counts_at(site).entries.any(count => count.from == from)
-  claim @counts_at(site).entries.all(count => count.from != from)
+  claim result == has_one_from((old self).counts_at(site).entries, from)
+  claim not has_one_from(@counts_at(site).entries, from)
   claim if (old self).counts_are_rated() { @counts_are_rated() }
 
   var counts = @counts_at(site)
