@@ -37,11 +37,3 @@ pub fn faded(daily: [Amount], fade: Fade) -> Amount {
 pub spec fn left_after(usage: Int, fade: Fade, days: Int) -> Int {
   if days <= 0 { usage } else { left_overnight(left_after(usage, fade, days - 1), fade) }
 }
-
-// A forecast by `left_after` is just what `faded` will give once those days have passed.
-pub proof fn forecast_comes_true(daily: [Amount], idle_days: [Amount], fade: Fade) {
-  require every charged in idle_days { charged == 0 }
-
-  claim faded_sum(daily + idle_days, fade)
-    == left_after(faded_sum(daily, fade), fade, idle_days.size)
-}

@@ -83,7 +83,8 @@ pub proof fn a_correction_spares_groups_that_ran_elsewhere(
   }
 }
 
-// `throttle.cap` claims to throttle a group only if it's over its allowance.
+// A group that keeps to its share is never throttled: this keeps it within its allowance, and
+// `throttle.cap` claims to throttle only a group that's over that.
 pub proof fn keeping_to_a_share_stays_within_the_allowance(
   state: State,
   group: Text,

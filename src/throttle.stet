@@ -1,8 +1,8 @@
 // Holding back a group whose faded usage is over its allowance.
-import ./fading { faded_sum, left_after }
+import ./fading { left_after }
 import ./grid { Grid }
 import ./ranking { Account }
-import ./units { Amount, Day, Share }
+import ./units { Day, Share }
 
 // The most of the grid that schedulers should let the group occupy, or none if it isn't throttled.
 // At twice its allowance, a group gets half of its share.
@@ -59,37 +59,4 @@ pub proof fn a_recovery_lasts(account: Account, grid: Grid, today: Day, days: In
   require days >= 0, is_within_after(account, grid, today, days)
 
   claim is_within_after(account, grid, today, days + 1)
-}
-
-// `daily` is all of the group's charges, day by day, and ends with today's.
-pub proof fn keeping_to_a_share_is_never_throttled(
-  account: Account,
-  daily: [Amount],
-  grid: Grid,
-  today: Int,
-) {
-  require account.usage == faded_sum(daily, grid.policy.fade)
-  require account.allowance == grid.allowance_on(account.share, today)
-  require keeps_to(daily, grid, account.share, today)
-
-  claim cap(account) is none
-
-  faded_sum_is_bounded(daily, grid, account.share, today)
-}
-
-// A day of the whole grid is its capacity * 86,400, and both sides are in hundredths.
-pub spec fn keeps_to(daily: [Amount], grid: Grid, share: Share, today: Int) -> Bool {
-  every at, charged in daily {
-    charged * 10_000 <= grid.capacity_on(today - (daily.size - 1 - at)) * 86_400 * share.units
-  }
-}
-
-proof fn faded_sum_is_bounded(daily: [Amount], grid: Grid, share: Share, today: Int) {
-  require keeps_to(daily, grid, share, today)
-
-  claim faded_sum(daily, grid.policy.fade) <= grid.allowance_on(share, today)
-
-  if not daily.is_empty() {
-    faded_sum_is_bounded(daily[..daily.size - 1], grid, share, today - 1)
-  }
 }

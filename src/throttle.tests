@@ -1,4 +1,5 @@
 import ./policy { Policy }
+import ./units { Amount }
 
 // A share of 50% has an allowance of 43,200,000 hundredths here.
 const smallest = Policy { capacity: 1, fade: 10 }
