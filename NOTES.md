@@ -41,8 +41,8 @@
 
 ### Groups and standings
 
-- There are at most 1,000 groups and 1,000 sites, and neither is ever removed. To retire a group,
-  give it a share of 0: it then ranks last, and any usage throttles it to 0.
+- No group or site is ever removed. To retire a group, give it a share of 0: it then ranks last, and
+  any usage throttles it to 0.
 - A share is 0 to 100, with at most two decimal places.
 - A new share or `DAILY_FADE` applies at once, to all of history. So does a new `CAPACITY`, to all
   of the days before the earliest count.

@@ -15,7 +15,7 @@ with running("128M"):
 with running("1G"):
     expect_replies(when_full)
 
-# An earlier release let the history take three quarters of the limit, as this then does.
+# Before there was a limit of 62%, history could take three quarters of the memory, as this then does.
 with running("154M"):
     fill()
 
