@@ -111,6 +111,7 @@ pub fn Job.pieces(self) -> List<Piece> {
   cores = @billed_cores
   var pieces = List<Piece>(), from: Int = @start, day: Int = @first_day()
   while from < @end() {
+    // There is a piece for each day so far.
     invariant day == @first_day() + pieces.size
     invariant from == if pieces.is_empty() { @start } else { min(day * seconds_per_day, @end()) }
 

@@ -66,8 +66,8 @@ proof fn priority_is_monotonic(less: Int, larger: Int, more: Int, smaller: Int) 
   if smaller > 0 {
     spec better = exact_priority(less, larger)
     prove better * (larger + less) >= 1_000_000 * larger
-    prove 0 <= better <= 1_000_000
-    prove better * more >= better * less
+    prove 0 <= better <= 1_000_000        // So a smaller allowance costs the right side no less.
+    prove better * more >= better * less  // And more usage only adds to the left.
 
     // So `better` is at least the worse priority before that's rounded up.
     prove better * (smaller + more) >= 1_000_000 * smaller
